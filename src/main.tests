@@ -1,0 +1,29 @@
+// These tests run the real main on a simulated machine.
+import server/scenarios { CommandResult, run_command, write_file }
+
+fn with_tool(scene: fn()) { scenarios.run(main, autostart: false, scene) }
+
+test "passage prints the passage, from a file or standard input" with scenarios {
+  with_tool(() => {
+    write_file("in", "\u{feff}[child: Maya]\r\nThe horse[house] ran.\r\n")
+    expect run_command("passage in") == CommandResult { stdout: "The horse ran.\r\n" }
+    expect run_command("passage -", input: "No[on] end") == CommandResult { stdout: "No end" }
+  })
+}
+
+test "a mistake is reported with its line and column" with scenarios {
+  with_tool(() => {
+    write_file("in", "One.\nCafé[caff")
+    stderr = "marks: in:2:5: this [ isn't closed; type [[ if it's in the passage\n"
+    expect run_command("passage in") == CommandResult { exit_code: 1, stderr }
+  })
+}
+
+test "a file that can't be read ends with 2" with scenarios {
+  with_tool(() => {
+    expect run_command("passage x")
+      == CommandResult { exit_code: 2, stderr: "marks: x: no such file or folder\n" }
+    expect run_command("passage -", input: [0xe9])
+      == CommandResult { exit_code: 2, stderr: "marks: -: save it as UTF-8 text\n" }
+  })
+}
