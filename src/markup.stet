@@ -2,6 +2,7 @@
 //
 // A mark is anything in square brackets. A bracket that's printed in the passage is typed twice. A
 // mark on a line of its own takes that line's ending with it.
+part restoring
 
 pub data Mark {
   text: Text,    // What's between the brackets.
@@ -34,8 +35,19 @@ fn line_ending_size(rest: [u8]) -> Size {
 }
 
 pub fn separate(file: [u8]) -> Separated {
+  claim succeeds == (unmarked(file, true) is not none)
+  claim if succeeds {
+    unmarked(file, true) is some(passage) and result.passage == passage
+  }
+
   var passage = List<u8>(), marks = List<Mark>(), offset: Size = 0
   while offset < file.size {
+    invariant offset <= file.size
+    invariant match unmarked(file[offset..], passage.is_empty() or passage.last() == '\n') {
+      some(left) => unmarked(file, true) == passage + left
+      none => unmarked(file, true) is none
+    }
+
     rest = file[offset..]
     byte = rest[0]
     if byte is not '[' | ']' {
