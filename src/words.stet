@@ -1,0 +1,55 @@
+// What counts as a word, and when two spellings are the same word.
+import unicode
+
+// Where a word lies in a text, in bytes.
+pub data Span { start: Size, end: Size }
+
+pub fn is_word_char(c: Char) -> Bool {
+  unicode.is_letter(c)
+    or unicode.is_digit(c)
+    or unicode.category(c) is :nonspacing_mark | :spacing_mark
+}
+
+fn is_apostrophe(c: Char) -> Bool { c is '\'' | '’' | 'ʼ' }
+
+// These include the soft hyphen, but no dash.
+pub fn is_hyphen(c: Char) -> Bool { c is '-' | '\u{2010}' | '\u{2011}' | '\u{ad}' }
+
+// Whether `middle` makes one word of its neighbors, as in don't, well-known, a.m. and 1,000.
+fn joins(before: Char, middle: Char, after: Char) -> Bool {
+  if middle is ',' | ':' { return before.is_digit() and after.is_digit() }
+  (is_apostrophe(middle) or is_hyphen(middle) or middle == '.')
+    and is_word_char(before)
+    and is_word_char(after)
+}
+
+pub fn find(text: Str) -> List<Span> {
+  var spans = List<Span>(), before = ' '
+  for (start, c) in unicode.char_indices(text) {
+    end = start + c.utf8_size()
+    if is_word_char(c)
+        or (text.bytes.decode_char(end) is some((after, _)) and joins(before, c, after)) {
+      if spans.last()?.end == start {
+        spans[spans.size - 1].end = end
+      } else {
+        spans.push(Span { start, end })
+      }
+    }
+
+    before = c
+  }
+
+  spans
+}
+
+// Returns the letters that a listener would go by. Capitals, hyphens, spaces and the way an accent
+// or an apostrophe was typed make no difference.
+pub fn spelling(word: Str) -> Text {
+  var letters = ""
+  for c in unicode.name_key(word).chars {
+    if is_hyphen(c) or c.is_space() { continue }
+    letters.push_char(if is_apostrophe(c) { '\'' } else { c })
+  }
+
+  letters
+}
