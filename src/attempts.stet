@@ -1,0 +1,121 @@
+// What happened at one word, and the verdict on it.
+import unicode
+import ./words
+
+// Something that the child said. A part is the start of a word, or a word sounded out.
+pub data Attempt { said: Text, is_part: Bool }
+
+pub type Step =
+  | right  // The child said the word.
+  | wrong(Attempt)
+  | unclear  // The child said something wrong, which the teacher didn't catch.
+  | omitted
+  | started  // The child made the word's first sounds correctly.
+  | repeated
+  | told      // The teacher said the word.
+  | prompted  // The teacher gave a hint.
+
+pub type Verdict = right | repeated | self_corrected | prompted | told | misread | omitted
+
+pub fn Step.is_slip(self) -> Bool { self is :wrong(_) | :unclear | :omitted }
+
+// Returns the position of the attempt at which the child got the word right for good.
+fn settled_at(steps: [Step]) -> Size? {
+  from = if steps.find_last_where(step => step.is_slip()) is some(slip) { slip + 1 } else { 0 }
+  from + (try steps[from..].find(:right))
+}
+
+// The child slipped, then said the word with no help so far, and didn't slip again.
+pub spec fn is_corrected_unaided(steps: [Step]) -> Bool {
+  any at in 0..steps.size {
+    steps[at] is :right
+      and (any before in 0..at { steps[before] is :wrong(_) | :unclear | :omitted })
+      and (every before in 0..at { steps[before] is not :told | :prompted })
+      and (every after in at..steps.size { steps[after] is not :wrong(_) | :unclear | :omitted })
+  }
+}
+
+pub fn verdict(steps: [Step]) -> Verdict {
+  claim (result == :self_corrected) == is_corrected_unaided(steps)
+
+  settled = settled_at(steps)
+  struggle = steps[..settled else steps.size]
+  if struggle.has(:told) { return :told }
+  if settled is none {
+    if steps.any(step => step is :wrong(_) | :unclear | :started) { return :misread }
+    if steps.has(:omitted) { return :omitted }
+  }
+
+  if struggle.has(:prompted) { return :prompted }
+  if struggle.any(step => step.is_slip()) { return :self_corrected }
+  if steps.has(:repeated) { :repeated } else { :right }
+}
+
+// Why a mark can't be understood.
+pub data Refusal { message: Text }
+
+// Refuses what's more likely to be a mistyped code than speech, since it would count as an error.
+pub fn check_speech(said: Str) {
+  letters = said.char_list()
+  is_speech = letters.any(words.is_word_char)
+    and letters.all(c => words.is_word_char(c) or words.is_hyphen(c) or c is ' ' | '\'' | '’' | '.')
+  if not is_speech {
+    fail Refusal { message: "\"{said}\" is neither a code nor a spoken word" }
+  }
+
+  for word in said.words() {
+    if word is "sc" | "t" | "p" | "r" {
+      fail Refusal { message: "write the code as {word.upper_ascii()}, or the sound as {word}-" }
+    }
+
+    is_in_capitals = word.char_list().all(unicode.is_upper)
+    if is_in_capitals and word is not "A" | "I" | "O" {
+      fail Refusal {
+        message: "\"{said}\" isn't a code here; put commas between steps, and speech in small letters",
+      }
+    }
+  }
+}
+
+fn parse_attempt(said: Str, printed: Str) -> Step {
+  check_speech(said)
+  letters = words.spelling(said)
+  target = words.spelling(printed)
+  is_part = said.ends_with("-") or (said.has('-') and not printed.char_list().any(words.is_hyphen))
+  if is_part and target.starts_with(letters) { return :started }
+  if letters == target { return :right }
+  if said.words().any(word => words.spelling(word) == target) {
+    fail Refusal {
+      message: "\"{said}\" includes the word itself; put commas between attempts, or use [+word]",
+    }
+  }
+
+  :wrong(Attempt { said, is_part })
+}
+
+// Reads a mark such as "house, h-, SC" on the word `printed`.
+pub fn parse(mark: Str, printed: Str) -> List<Step> {
+  var steps = List<Step>()
+  for part in mark.split(',') {
+    match part.trim() {
+      "" => fail Refusal { message: "this mark has an empty step" }
+      "-" => steps.push(:omitted)
+      "?" => steps.push(:unclear)
+      "R" => steps.push(:repeated)
+      "T" => steps.push(:told)
+      "P" => steps.push(:prompted)
+      "SC" => {
+        // The teacher heard a slip, even if it wasn't written down.
+        if not steps.any(step => step.is_slip()) { steps.push(:unclear) }
+        steps.push(:right)
+      }
+      said => steps.push(parse_attempt(said, printed))
+    }
+  }
+
+  if steps.last() is some(:prompted) {
+    fail Refusal { message: "after P, write what the child said next, or - or T" }
+  }
+
+  steps
+}
