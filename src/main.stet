@@ -4,6 +4,7 @@ import io
 import scan
 import system
 import ./markup { Mistake }
+import ./reading
 
 // Scores a teacher's marks on a passage that a child read aloud.
 data Options { command: Command }
@@ -39,7 +40,7 @@ fn load<T: Owned>(file: cli.FileOrDash, parse: fn(Str) -> T fails Mistake) -> T 
 
 fn run(options: Options) {
   output = match options.command {
-    :passage(file) => load(file, text => markup.separate(text)).passage
+    :passage(file) => load(file, reading.parse).passage
   }
 
   io.with_stdout(print => print(output)) catch e {

@@ -5,7 +5,7 @@ fn with_tool(scene: fn()) { scenarios.run(main, autostart: false, scene) }
 
 test "passage prints the passage, from a file or standard input" with scenarios {
   with_tool(() => {
-    write_file("in", "\u{feff}[child: Maya]\r\nThe horse[house] ran.\r\n")
+    write_file("in", "\u{feff}[+so]\r\nThe horse[house] ran.\r\n")
     expect run_command("passage in") == CommandResult { stdout: "The horse ran.\r\n" }
     expect run_command("passage -", input: "No[on] end") == CommandResult { stdout: "No end" }
   })

@@ -64,7 +64,8 @@ pub fn separate(file: [u8]) -> Separated {
       is_at_line_start = passage.is_empty() or passage.last() == '\n'
       ending = if is_at_line_start { line_ending_size(rest[end + 1..]) } else { 0 }
       text = rest[1..end].utf8_lossy()
-      marks.push(Mark { text, offset, place: passage.size, has_own_line: ending > 0 })
+      has_own_line = ending > 0 or (is_at_line_start and end + 1 == rest.size)
+      marks.push(Mark { text, offset, place: passage.size, has_own_line })
       offset += end + 1 + ending
     }
   }
