@@ -1,16 +1,35 @@
 // Turns a marked file into the events of a reading, in the order that they happened.
 import scan
+import unicode
 import ./attempts { Refusal, Step }
 import ./markup { Mark, Mistake }
 import ./words { Span }
 
 // Each `line` is a line of the printed passage, counted from 1.
-pub data Word { line: Int, printed: Text, steps: List<Step> = [] }
+pub data Word {
+  line: Int,
+  printed: Text,
+  steps: List<Step> = [],
+  name: Text? = none,  // Which of the listed names it is.
+}
+
 pub data Insertion { line: Int, said: Text, word_count: Size, is_corrected: Bool }
 
-pub type Event = word(Word) | insertion(Insertion) | stop
+// A skipped line stands in for its words, which get no events of their own. If the child went back
+// to it, it's a late line, and its words follow as usual.
+pub data SkippedLine { line: Int, printed: Text, word_count: Size }
+pub data LateLine { line: Int, was_prompted: Bool }
 
-pub data Reading { passage: Text, events: List<Event> }
+pub type Event =
+  | word(Word)
+  | insertion(Insertion)
+  | skipped_line(SkippedLine)
+  | late_line(LateLine)
+  | stop
+
+pub type Detail = child | book | date | names
+
+pub data Reading { passage: Text, details: Map<Detail, Text>, events: List<Event> }
 
 // Goes through a passage's words and marks together. The words are found with the marks taken out,
 // so no mark can change what they are.
@@ -23,16 +42,29 @@ type Parser {
   // The event of the latest word, for as long as it can still be given attempts.
   open_word: Size? = none,
   has_stopped: Bool = false,
+  details: Map<Detail, Text> = Map(),
+  names: Set<Text> = Set(),
+  latest_skip_line: Int? = none,
+  // Where the latest line that was never read ends.
+  unread_until: Size? = none,
+}
+
+// Sam and Sam's are the same name.
+fn name_in(word: Str) -> Text { words.spelling(word).trim_suffix("'s") }
+
+// A name has a capital, so that listing Rose doesn't excuse "rose".
+fn Parser.listed_name(self, printed: Str) -> Text? {
+  if @names.is_empty() or not printed.char_list().any(unicode.is_upper) { return none }
+  name = name_in(printed)
+  if @names.has(name) { name } else { none }
 }
 
 fn Parser.pass_words_before(edit self, place: Size) {
   while @spans.get(@words_passed) is some(span) and span.start < place {
+    printed = @passage[span.start..span.end]
+    line = @lines.line_at(span.start)
     @open_word = @events.size
-    @events.push(:word(Word {
-      line: @lines.line_at(span.start),
-      printed: @passage[span.start..span.end],
-    }))
-
+    @events.push(:word(Word { line, printed, name: @listed_name(printed) }))
     @words_passed += 1
   }
 }
@@ -88,11 +120,79 @@ fn Parser.stop(edit self) {
   @events.push(:stop)
 }
 
+fn Parser.add_skip(edit self, mark: Mark, code: Str?) {
+  line = @lines.line_at(mark.place)
+  end = mark.place + @passage[mark.place..].bytes.find_or_end('\n')
+  word_count = @spans[@words_passed..].partition_point(span => span.start < end)
+  is_after_word = @latest_word() is some(word) and @lines.line_at(word.start) == line
+  if word_count == 0 or is_after_word or @latest_skip_line == line {
+    fail Refusal { message: "put one [SKIP] just before the first word of the line" }
+  }
+
+  @latest_skip_line = line
+  match code?.trim() {
+    none => {
+      @events.push(:skipped_line(SkippedLine {
+        line,
+        printed: @passage[mark.place..end].trim(),
+        word_count,
+      }))
+
+      @words_passed += word_count
+      @unread_until = end
+    }
+    some("SC") => @events.push(:late_line(LateLine { line, was_prompted: false }))
+    some("P") => @events.push(:late_line(LateLine { line, was_prompted: true }))
+    some(_) => fail Refusal { message: "only SC or P can follow SKIP" }
+  }
+}
+
+// A misspelled name would quietly lose its special treatment, so each has to be in the passage.
+fn Parser.list_names(edit self, list: Str) {
+  in_passage = Set.of(@spans.map(span => name_in(@passage[span.start..span.end])))
+  for span in words.find(list) {
+    name = list[span.start..span.end]
+    if not in_passage.has(name_in(name)) {
+      fail Refusal { message: "the name \"{name}\" isn't in the passage" }
+    }
+
+    @names.add(name_in(name))
+  }
+}
+
+fn Parser.add_detail(edit self, label: Str, value: Str) {
+  detail = Detail.from_name(label.lower_ascii())
+    else fail Refusal { message: "\"{label}\" isn't child, book, date or names" }
+  if @words_passed > 0 {
+    fail Refusal { message: "put [{detail.name}: ...] above the passage" }
+  }
+
+  if @details.has(detail) {
+    fail Refusal { message: "[{detail.name}: ...] is given twice" }
+  }
+
+  if value.is_empty() { fail Refusal { message: "[{detail.name}: ...] is empty" } }
+  if detail == :names { @list_names(value) }
+  @details[detail] = value
+}
+
 fn Parser.add_mark(edit self, mark: Mark) {
   @pass_words_before(mark.place)
-  @check_place(mark)
   text = mark.text.trim()
+  if @unread_until is some(end) and mark.place <= end {
+    is_after_last_word = @latest_word() is some(word) and word.end <= mark.place
+    if not (text == "STOP" and is_after_last_word) {
+      fail Refusal {
+        message: "this line was skipped; if the child went back to it, write [SKIP, SC]",
+      }
+    }
+  }
+
+  @check_place(mark)
   if text == "STOP" { return @stop() }
+  (first, code) = text.cut(',')
+  if first.trim() == "SKIP" { return @add_skip(mark, code) }
+  if text.cut(':') is (label, some(value)) { return @add_detail(label.trim(), value.trim()) }
   if text.strip_prefix("+") is some(inserted) { return @add_insertion(mark, inserted) }
   @add_attempts(mark)
 }
@@ -108,5 +208,5 @@ pub fn parse(file: Str) -> Reading {
   }
 
   parser.pass_words_before(passage.size)
-  Reading { passage, events: take parser.events }
+  Reading { passage, details: take parser.details, events: take parser.events }
 }

@@ -36,3 +36,45 @@ test "attempts have to belong to one word" {
 expect mistake_in("a[STOP] b[STOP]") == "9: the reading has already stopped"
 expect mistake_in("a[+b, c]") == "1: only SC can follow an insertion, as in [+very big, SC]"
 expect mistake_in("a[+]") == "1: \"\" is neither a code nor a spoken word"
+
+test "a skipped line stands in for its words" {
+  expect parse(each("A\r\n  [SKIP]“Go on,” I said.\r\nB", "A\n[SKIP]\n“Go on,” I said.\nB")).events
+    == [
+      :word(Word { line: 1, printed: "A" }),
+      :skipped_line(SkippedLine { line: 2, printed: "“Go on,” I said.", word_count: 4 }),
+      :word(Word { line: 3, printed: "B" }),
+    ]
+  expect parse("[SKIP]Go on[STOP].").events
+    == [:skipped_line(SkippedLine { line: 1, printed: "Go on.", word_count: 2 }), :stop]
+}
+
+test "a line that the child went back to keeps its words" {
+  code = each("SC", "P")
+  expect parse("[SKIP, {code}]Go[-]").events == [
+    :late_line(LateLine { line: 1, was_prompted: code == "P" }),
+    :word(Word { line: 1, printed: "Go", steps: [:omitted] }),
+  ]
+}
+
+test "a skip has to cover one whole line, which has no other marks" {
+  expect mistake_in(each("Go [SKIP]on", "A\n\n[SKIP]* * *", "Go\n[SKIP]"))
+    == "3: put one [SKIP] just before the first word of the line"
+  expect mistake_in("[SKIP,SC][SKIP]Go")
+    == "9: put one [SKIP] just before the first word of the line"
+  expect mistake_in(each("[SKIP]Go[no] on", "[SKIP]Go[STOP] on", "[SKIP]Go[+on]"))
+    == "8: this line was skipped; if the child went back to it, write [SKIP, SC]"
+  expect mistake_in("[SKIP, T]Go") == "0: only SC or P can follow SKIP"
+}
+
+test "listed names are found with a capital, and with or without 's" {
+  reading = parse("[Child: Maya]\n[names: rose, Mr Li]\nRose rose. ROSE’S Li, Mr Bo")
+  expect reading.details.get(:child) == "Maya"
+  names = reading.events.map(event => if event is :word(word) { word.name else "-" } else { "?" })
+  expect names.join(" ") == "rose - rose li mr -"
+}
+
+expect mistake_in("[names: Sma]\nSam") == "0: the name \"Sma\" isn't in the passage"
+expect mistake_in("[age: 6]\n") == "0: \"age\" isn't child, book, date or names"
+expect mistake_in("Go\n[child: Al]\n") == "3: put [child: ...] above the passage"
+expect mistake_in("[date: 1]\n[date: 2]\n") == "10: [date: ...] is given twice"
+expect mistake_in("[book: ]\n") == "0: [book: ...] is empty"
