@@ -15,7 +15,16 @@ pub type Step =
   | told      // The teacher said the word.
   | prompted  // The teacher gave a hint.
 
-pub type Verdict = right | repeated | self_corrected | prompted | told | misread | omitted
+pub type Verdict =
+  | right
+  | repeated
+  | self_corrected
+  | prompted
+  | told
+  | misread
+  | omitted
+  | inserted  // This is only for an insertion,
+  | skipped   // and this for a whole line.
 
 pub fn Step.is_slip(self) -> Bool { self is :wrong(_) | :unclear | :omitted }
 

@@ -1,0 +1,97 @@
+// Applies the school's rules to the events of a reading.
+import ./attempts { Verdict }
+import ./reading { Event }
+import ./rules { Cost, Rules }
+
+// What one event adds to the score.
+pub data Finding {
+  event: Event,
+  verdict: Verdict,
+  words: Size,
+  errors: Size,
+  is_repeated_name: Bool = false,  // It would be an error, but this name has already cost one.
+}
+
+pub data Score { findings: List<Finding>, words: Size, errors: Size, self_corrections: Size }
+
+fn errors_for(cost: Cost, count: Size) -> Size {
+  if cost == :error { count } else { 0 }
+}
+
+fn errors_at_word(verdict: Verdict, rules: Rules) -> Size {
+  match verdict {
+    :right | :self_corrected => 0
+    :repeated => errors_for(rules.repeats, 1)
+    :prompted => errors_for(rules.prompts, 1)
+    :told | :misread | :omitted | :inserted | :skipped => 1
+  }
+}
+
+// Scores an event by itself, with no regard to what came before it.
+fn judge(event: Event, rules: Rules) -> Finding {
+  require event is not :stop
+
+  match event {
+    :word(word) => {
+      verdict = attempts.verdict(word.steps)
+      Finding { event, verdict, words: 1, errors: errors_at_word(verdict, rules) }
+    }
+    :insertion(insertion) => if insertion.is_corrected {
+      Finding { event, verdict: :self_corrected, words: 0, errors: 0 }
+    } else {
+      errors = errors_for(rules.insertions, insertion.word_count)
+      Finding { event, verdict: :inserted, words: 0, errors }
+    }
+    :skipped_line(line) => {
+      (words, errors) = match rules.skipped_lines {
+        :each_word => (line.word_count, line.word_count)
+        :one_error => (line.word_count, 1)
+        :not_scored => (0, 0)
+      }
+
+      Finding { event, verdict: :skipped, words, errors }
+    }
+    // Being sent back to a line never costs more than leaving it out.
+    :late_line(line) => if line.was_prompted {
+      errors = if rules.skipped_lines == :not_scored { 0 } else { errors_for(rules.prompts, 1) }
+      Finding { event, verdict: :prompted, words: 0, errors }
+    } else {
+      Finding { event, verdict: :self_corrected, words: 0, errors: 0 }
+    }
+    :stop => never
+  }
+}
+
+// Returns the name, if the finding is an error because the child couldn't read one.
+fn missed_name(finding: Finding) -> Text? {
+  :word(word) = finding.event else return none
+  if finding.errors > 0 and finding.verdict != :repeated { word.name } else { none }
+}
+
+fn judge_all(events: [Event], rules: Rules) -> List<Finding> {
+  var findings = List<Finding>(), missed_names = Set<Text>()
+  for event in events {
+    var finding = judge(event, rules)
+    if rules.repeated_names == :first_time and missed_name(finding) is some(name) {
+      if not missed_names.add(name) {
+        finding.errors = 0
+        finding.is_repeated_name = true
+      }
+    }
+
+    findings.push(finding)
+  }
+
+  findings
+}
+
+pub fn score(events: [Event], rules: Rules) -> Score {
+  stop = events.find_where(event => event is :stop) else events.size
+  findings = judge_all(events[..stop], rules)
+  Score {
+    words: findings.sum(finding => finding.words),
+    errors: findings.sum(finding => finding.errors),
+    self_corrections: findings.count(finding => finding.verdict == :self_corrected),
+    findings,
+  }
+}

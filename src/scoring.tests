@@ -1,0 +1,40 @@
+// Returns the words, errors and self-corrections.
+fn totals(file: Str, rules: Rules = Rules {}) -> (Int, Int, Int) {
+  scored = score(reading.parse(file).events, rules)
+  (scored.words, scored.errors, scored.self_corrections)
+}
+
+expect totals("") == (0, 0, 0)
+expect totals("The horse[house, hose, hoss, T] ran[-].") == (3, 2, 0)
+expect totals("The horse[house, SC] ran[+far, SC].") == (3, 0, 2)
+expect totals("The horse[house][STOP] ran[run, SC][+far].\n[SKIP]It fell") == (2, 1, 0)
+expect totals("[STOP]Go[-]") == (0, 0, 0)
+
+test "insertions, repeats and prompts cost what the rules say" {
+  expect totals("The[+big old] horse") == (2, 2, 0)
+  expect totals("The[+big old] horse", Rules { insertions: :no_error }) == (2, 0, 0)
+  expect totals("The[R, R] horse") == (2, 0, 0)
+  expect totals("The[R, R] horse[house, SC, R]", Rules { repeats: :error }) == (2, 1, 1)
+  expect totals("horse[house, P, horse]") == (1, 1, 0)
+  expect totals("horse[house, P, horse] ran[T]", Rules { prompts: :no_error }) == (2, 1, 0)
+}
+
+test "a name costs one error, the first time that it's missed" {
+  file = "[names: Siobhan, Rose]\nSiobhan[sob, SC] Siobhan[T] Siobhan's[sobs] Rose[-] rose[rows] Rose[Ros]"
+  expect totals(file) == (6, 3, 1)
+  expect totals(file, Rules { repeated_names: :every_time }) == (6, 5, 1)
+  expect totals("was[saw] was[saw] Sam[Tom] Sam[Tom]") == (4, 4, 0)
+}
+
+test "a skipped line costs what the rules say" {
+  file = "[names: Sam]\nGo on.\n[SKIP]Sam ran to Sam.\nSam[Tom] hid."
+  expect totals(file) == (8, 5, 0)
+  expect totals(file, Rules { skipped_lines: :one_error }) == (8, 2, 0)
+  expect totals(file, Rules { skipped_lines: :not_scored }) == (4, 1, 0)
+}
+
+test "a line that the child went back to is scored as it was read" {
+  expect totals("[SKIP, SC]Go on[no] up") == (3, 1, 1)
+  expect totals("[SKIP, P]Go on up") == (3, 1, 0)
+  expect totals("[SKIP, P]Go on up", Rules { skipped_lines: :not_scored }) == (3, 0, 0)
+}
