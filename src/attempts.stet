@@ -46,6 +46,17 @@ pub spec fn is_corrected_unaided(steps: [Step]) -> Bool {
 
 pub fn verdict(steps: [Step]) -> Verdict {
   claim (result == :self_corrected) == is_corrected_unaided(steps)
+  claim result is not :inserted | :skipped
+
+  // A slip that's never put right is never let off, and a word with no slip or help is never
+  // blamed.
+  claim every at, step in steps {
+    if step is :wrong(_) | :unclear | :omitted and not steps[at..].has(:right) {
+      result is :misread | :omitted | :told
+    }
+  }
+
+  claim if every step in steps { step is :right | :repeated } { result is :right | :repeated }
 
   settled = settled_at(steps)
   struggle = steps[..settled else steps.size]

@@ -1,4 +1,6 @@
 // Applies the school's rules to the events of a reading.
+part fairness
+
 import ./attempts { Verdict }
 import ./reading { Event }
 import ./rules { Cost, Rules }
@@ -69,8 +71,20 @@ fn missed_name(finding: Finding) -> Text? {
 }
 
 fn judge_all(events: [Event], rules: Rules) -> List<Finding> {
+  proved require every event in events { event is not :stop }
+  claim result.size == events.size
+  claim every at, finding in result { is_fair(finding, events, at, rules) }
+
   var findings = List<Finding>(), missed_names = Set<Text>()
-  for event in events {
+  for at, event in events {
+    invariant findings.size == at
+    invariant every done, finding in findings { is_fair(finding, events, done, rules) }
+    invariant if rules.repeated_names == :first_time {
+      every name: Text {
+        missed_names.has(name) == any before in 0..at { misses_name(events[before], name, rules) }
+      }
+    }
+
     var finding = judge(event, rules)
     if rules.repeated_names == :first_time and missed_name(finding) is some(name) {
       if not missed_names.add(name) {
@@ -86,6 +100,25 @@ fn judge_all(events: [Event], rules: Rules) -> List<Finding> {
 }
 
 pub fn score(events: [Event], rules: Rules) -> Score {
+  // Everything up to the first stopping mark is scored by the rules, and nothing else is.
+  claim result.findings.size == events.size or events[result.findings.size] is :stop
+  claim every finding in result.findings { finding.event is not :stop }
+  claim every at, finding in result.findings { is_fair(finding, events, at, rules) }
+  claim result.words == result.findings.sum(finding => finding.words)
+  claim result.errors == result.findings.sum(finding => finding.errors)
+  claim result.self_corrections
+    == result.findings.count(finding => finding.verdict is :self_corrected)
+
+  // Whatever the rules, a child never pays for a self-correction, for a word with no marks, or
+  // twice for one word.
+  claim every finding in result.findings {
+    if is_corrected_unaided(finding.event) { finding.errors == 0 }
+  }
+
+  claim every finding in result.findings {
+    if finding.event is :word(word) { finding.errors <= min(word.steps.size, 1) }
+  }
+
   stop = events.find_where(event => event is :stop) else events.size
   findings = judge_all(events[..stop], rules)
   Score {
