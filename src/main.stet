@@ -5,11 +5,14 @@ import scan
 import system
 import ./markup { Mistake }
 import ./reading
+import ./report
+import ./rules { Rules }
 
 // Scores a teacher's marks on a passage that a child read aloud.
 data Options { command: Command }
 
 type Command =
+  | score(file: cli.FileOrDash)    // print the figures, and what each mark counted for
   | passage(file: cli.FileOrDash)  // print the passage without its marks
 
 Options is cli.Cli { command as "COMMAND" }
@@ -40,6 +43,7 @@ fn load<T: Owned>(file: cli.FileOrDash, parse: fn(Str) -> T fails Mistake) -> T 
 
 fn run(options: Options) {
   output = match options.command {
+    :score(file) => report.write(load(file, reading.parse), Rules {})
     :passage(file) => load(file, reading.parse).passage
   }
 

@@ -27,3 +27,12 @@ test "a file that can't be read ends with 2" with scenarios {
       == CommandResult { exit_code: 2, stderr: "marks: -: save it as UTF-8 text\n" }
   })
 }
+
+const boat: [u8] = embed "../examples/boat.txt"
+const boat_score: [u8] = embed "../test/expected/score.txt"
+
+test "score reports on the example" with scenarios {
+  with_tool(() => {
+    expect run_command("score -", input: boat) == CommandResult { stdout: boat_score.utf8_lossy() }
+  })
+}

@@ -1,0 +1,102 @@
+// The teacher's report.
+import unicode
+import ./attempts { Step, Verdict }
+import ./figures
+import ./reading { Detail, Reading }
+import ./rules { Rules }
+import ./scoring { Finding, Score }
+
+const skipped_line_columns = 24
+
+table label(verdict: Verdict) -> Str {
+  :right          => "right"
+  :repeated       => "repeated"
+  :self_corrected => "self-corrected"
+  :prompted       => "prompted"
+  :told           => "told"
+  :misread        => "misread"
+  :omitted        => "omitted"
+  :inserted       => "inserted"
+  :skipped        => "line skipped"
+}
+
+fn describe_step(step: Step, printed: Str) -> Text {
+  match step {
+    :right => printed
+    :wrong(attempt) => attempt.said
+    :unclear => "?"
+    :omitted => "-"
+    :started => "(sounded out)"
+    :repeated => "(repeat)"
+    :told => "(told)"
+    :prompted => "(prompt)"
+  }
+}
+
+fn finding_row(finding: Finding) -> List<Text> {
+  (line, printed, heard): (Int, Text, Text) = match finding.event {
+    :word(word) => (
+      word.line,
+      word.printed,
+      word.steps.map(step => describe_step(step, word.printed)).join(", "),
+    )
+    :insertion(insertion) => (insertion.line, "", insertion.said)
+    :skipped_line(skipped) =>
+      (skipped.line, unicode.truncate(skipped.printed, skipped_line_columns), "-")
+    :late_line(late) => (late.line, "(whole line)", "(skipped, then read)")
+    :stop => panic("the stopping mark has no finding")
+  }
+
+  note = if finding.is_repeated_name { ", name already counted" } else { "" }
+  ["{line}", "{finding.errors}", printed, heard, "{label(finding.verdict)}{note}"]
+}
+
+fn findings_table(score: Score) -> Text {
+  rows = score.findings.filter_map(finding => if finding.verdict == :right {
+    none
+  } else {
+    finding_row(finding)
+  })
+
+  if rows.is_empty() { return "" }
+  heading: List<Text> = ["Line", "Errors", "Printed", "Heard", "Result"]
+  "\n" + unicode.format_table([heading] + rows, [:right, :right])
+}
+
+fn with_rate(part: Int, whole: Int) -> Text {
+  if figures.one_in(part, whole) is some(n) { "{part} (rate 1:{n})" } else { "{part}" }
+}
+
+table detail_label(detail: Detail) -> Str {
+  :child => "Child"
+  :book  => "Book"
+  :date  => "Date"
+  :names => "Names"
+}
+
+fn summary(reading: Reading, score: Score, rules: Rules) -> Text {
+  var rows = List<List<Text>>()
+  for detail in Detail.all {
+    if reading.details.get(detail) is some(value) { rows.push([detail_label(detail), value]) }
+  }
+
+  rows.push(["Words", "{score.words}"])
+  rows.push(["Errors", with_rate(score.errors, score.words)])
+  rows.push([
+    "Self-corrections",
+    with_rate(score.self_corrections, score.errors + score.self_corrections),
+  ])
+  if figures.accuracy(score.words, score.errors) is some(accuracy) {
+    rows.push(["Accuracy", figures.percent(accuracy)])
+    rows.push(["Level", figures.level(accuracy, rules).name])
+  } else {
+    rows.push(["Accuracy", "none, as no words were scored"])
+  }
+
+  unicode.format_table(rows, [])
+}
+
+pub fn write(reading: Reading, rules: Rules) -> Text {
+  score = scoring.score(reading.events, rules)
+  summary(reading, score, rules) + findings_table(score)
+}

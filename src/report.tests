@@ -1,0 +1,28 @@
+fn report_on(file: Str) -> Text { write(reading.parse(file), Rules {}) }
+
+test "a reading with no words has no accuracy" {
+  expect report_on(each("", "[STOP]Go[no]")) == """
+    Words             0
+    Errors            0
+    Self-corrections  0
+    Accuracy          none, as no words were scored
+
+    """
+}
+
+test "skipped lines are listed, and accuracy stops at 0" {
+  expect report_on("[SKIP]Once upon a time there was a fox\n[SKIP, SC]Go[?][+on up]") == """
+    Words             9
+    Errors            11
+    Self-corrections  1 (rate 1:12)
+    Accuracy          0.0%
+    Level             hard
+
+    Line  Errors  Printed                   Heard                 Result
+       1       8  Once upon a time there …  -                     line skipped
+       2       0  (whole line)              (skipped, then read)  self-corrected
+       2       1  Go                        ?                     misread
+       2       2                            on up                 inserted
+
+    """
+}
