@@ -4,18 +4,22 @@ import io
 import scan
 import system
 import ./markup { Mistake }
-import ./reading
+import ./reading { Reading }
 import ./report
 import ./rules { Rules }
 
 // Scores a teacher's marks on a passage that a child read aloud.
-data Options { command: Command }
+data Options {
+  rules: cli.File?,  // the school's scoring rules
+  command: Command,
+}
 
 type Command =
   | score(file: cli.FileOrDash)    // print the figures, and what each mark counted for
   | passage(file: cli.FileOrDash)  // print the passage without its marks
+  | rules                          // print the rules in force, as a file to edit
 
-Options is cli.Cli { command as "COMMAND" }
+Options is cli.Cli { rules as "--rules FILE", command as "COMMAND" }
 
 table Problem | exit_code: u8 {
   mistake     | 1
@@ -25,26 +29,36 @@ table Problem | exit_code: u8 {
 
 data Failure { problem: Problem, message: Text }
 
-// Reads a file and parses it. A mistake is reported with its line and column.
-fn load<T: Owned>(file: cli.FileOrDash, parse: fn(Str) -> T fails Mistake) -> T {
-  bytes = io.reader_or_stdin(file.path()).read_all() catch e {
+// Parses a file, or standard input if there's no path. A mistake is reported with its line and
+// column.
+fn load<T: Owned>(path: Path?, name: Str, parse: fn(Str) -> T fails Mistake) -> T {
+  bytes = io.reader_or_stdin(path).read_all() catch e {
     fail Failure { problem: :unreadable, message: "{e.unquoted()}" }
   }
 
   whole = bytes.utf8()
-    else fail Failure { problem: :unreadable, message: "{file.text()}: save it as UTF-8 text" }
+    else fail Failure { problem: :unreadable, message: "{name}: save it as UTF-8 text" }
   text = whole.trim_prefix("\u{feff}")
   parse(text) catch mistake {
     at = scan.position(text, mistake.offset)
-    message = "{file.text()}:{at.line}:{at.column}: {mistake.message}"
+    message = "{name}:{at.line}:{at.column}: {mistake.message}"
     fail Failure { problem: :mistake, message }
   }
 }
 
+fn load_reading(file: cli.FileOrDash) -> Reading { load(file.path(), file.text(), reading.parse) }
+
 fn run(options: Options) {
+  in_force = if options.rules is some(file) {
+    load(file.path(), file.text(), rules.parse)
+  } else {
+    Rules {}
+  }
+
   output = match options.command {
-    :score(file) => report.write(load(file, reading.parse), Rules {})
-    :passage(file) => load(file, reading.parse).passage
+    :score(file) => report.write(load_reading(file), in_force)
+    :passage(file) => load_reading(file).passage
+    :rules => rules.write(in_force)
   }
 
   io.with_stdout(print => print(output)) catch e {

@@ -36,3 +36,15 @@ test "score reports on the example" with scenarios {
     expect run_command("score -", input: boat) == CommandResult { stdout: boat_score.utf8_lossy() }
   })
 }
+
+test "a rules file changes the score, and a mistake in it stops the run" with scenarios {
+  with_tool(() => {
+    write_file("school", run_command("rules").stdout.replace("= first time", "= every time"))
+    expect run_command("--rules school score -", input: boat).stdout.contains("91.4%")
+    expect run_command("score - --rules school", input: boat).stdout.contains("91.4%")
+
+    write_file("school", "\nrepeats = yes")
+    expect run_command("--rules school score -", input: boat)
+      == CommandResult { exit_code: 1, stderr: "marks: school:2:1: expected error or no error\n" }
+  })
+}

@@ -1,0 +1,27 @@
+expect parse("") == Rules {}
+
+expect parse("# Ours\r\n\r\n Skipped  lines=One error # since May\r\neasy from = 98")
+  == Rules { skipped_lines: :one_error, easy_from: 98 }
+
+test "written rules read back, unless their levels cross" (rules: Rules) {
+  if rules.instructional_from <= rules.easy_from {
+    expect parse(write(rules)) == rules
+  } else {
+    expect parse(write(rules)) fails Mistake { .. }
+  }
+}
+
+test "a rule that can't be understood is refused at its line" {
+  line = each(
+    "repeats",
+    "repeat = error",
+    "repeats = maybe",
+    "prompts = no error",
+    "repeated names =",
+    "skipped lines = error",
+    "easy from = 101",
+    "easy from = 94.5",
+    "easy from = 89",
+  )
+  expect parse("prompts = error\n{line}\n") fails Mistake { offset: 16, .. }
+}
