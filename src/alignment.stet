@@ -29,7 +29,7 @@ pub data Column { printed: Text?, said: Text? }
 
 const gap_cost = 3
 
-fn has_vowel(unit: Str) -> Bool {
+pub fn has_vowel(unit: Str) -> Bool {
   unit.bytes.any(letter => letter is 'a' | 'e' | 'i' | 'o' | 'u' | 'y')
 }
 

@@ -1,0 +1,34 @@
+fn shown_by(printed: Str, said: Str) -> List<Confusion> {
+  in_attempt(printed, Attempt { said, is_part: said.ends_with("-") })
+}
+
+expect shown_by("Big", "dig") == [:mixed_up("b", "d")]
+expect shown_by("dog", each("bog", "b-", "bo-")) == [:mixed_up("b", "d")]
+expect shown_by("ship", "chip") == [:mixed_up("ch", "sh"), :team("sh")]
+expect shown_by("meal", "mell") == [:mixed_up("e", "ea"), :team("ea")]
+expect shown_by("feet", "fet") == [:mixed_up("e", "ee"), :team("ee")]
+expect shown_by("string", each("sting", "sti-")) == [:left_out("r")]
+expect shown_by("cape", "cap") == [:left_out("e")]
+expect shown_by("cap", "clap") == [:added("l")]
+
+expect shown_by("was", "saw") == [:order]
+expect shown_by("from", "form") == [:order]
+
+expect shown_by("jumped", each("jump", "jumping", "jumps")) == [:ending("ed")]
+expect shown_by("like", "liked") == [:ending("ed")]
+expect shown_by("running", "run") == [:ending("ing")]
+expect shown_by("horses", "horse") == [:ending("s")]
+expect shown_by("goes", "go") == [:ending("s")]
+expect shown_by("bed", "be") == [:left_out("d")]
+
+test "a guess that's nothing like the word shows no confusion" {
+  expect shown_by("horse", each("pony", "pon-", "a", "the big one")) == []
+  expect shown_by("the", "a") == []
+}
+
+test "any attempt that's accepted can be compared with any word" (printed: Text, said: Text) {
+  steps = attempts.parse(said, printed) catch _ { return }
+  for step in steps {
+    if step is :wrong(attempt) { _ = in_attempt(printed, attempt) }
+  }
+}
