@@ -7,6 +7,7 @@ import ./markup { Mistake }
 import ./reading { Reading }
 import ./report
 import ./rules { Rules }
+import ./scoring
 
 // Scores a teacher's marks on a passage that a child read aloud.
 data Options {
@@ -16,8 +17,11 @@ data Options {
 
 type Command =
   | score(file: cli.FileOrDash)    // print the figures, and what each mark counted for
+  | patterns(files: Files)         // print the letter patterns that recur over several readings
   | passage(file: cli.FileOrDash)  // print the passage without its marks
   | rules                          // print the rules in force, as a file to edit
+
+type Files = List<cli.FileOrDash> where it.size > 0
 
 Options is cli.Cli { rules as "--rules FILE", command as "COMMAND" }
 
@@ -57,6 +61,10 @@ fn run(options: Options) {
 
   output = match options.command {
     :score(file) => report.write(load_reading(file), in_force)
+    :patterns(files) => {
+      findings = files.flat_map(file => scoring.score(load_reading(file).events, in_force).findings)
+      report.patterns_table(findings)
+    }
     :passage(file) => load_reading(file).passage
     :rules => rules.write(in_force)
   }

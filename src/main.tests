@@ -48,3 +48,18 @@ test "a rules file changes the score, and a mistake in it stops the run" with sc
       == CommandResult { exit_code: 1, stderr: "marks: school:2:1: expected error or no error\n" }
   })
 }
+
+test "patterns adds up several readings, each as far as its own stop" with scenarios {
+  with_tool(() => {
+    write_file("monday", "big[dig][STOP] bad[dad]")
+    write_file("friday", "dog[bog]")
+    expect run_command("patterns monday")
+      == CommandResult { stdout: "No letter pattern caused trouble more than once.\n" }
+    expect run_command("patterns monday friday").stdout == """
+      Times  Letter pattern         Printed > heard
+          2  mixing up "b" and "d"  big > dig, dog > bog
+
+      """
+    expect run_command("patterns").exit_code == 2
+  })
+}

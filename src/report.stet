@@ -2,11 +2,13 @@
 import unicode
 import ./attempts { Step, Verdict }
 import ./figures
+import ./patterns
 import ./reading { Detail, Reading }
 import ./rules { Rules }
 import ./scoring { Finding, Score }
 
 const skipped_line_columns = 24
+const examples_shown = 4
 
 table label(verdict: Verdict) -> Str {
   :right          => "right"
@@ -96,7 +98,22 @@ fn summary(reading: Reading, score: Score, rules: Rules) -> Text {
   unicode.format_table(rows, [])
 }
 
+// The findings may come from several readings.
+pub fn patterns_table(findings: [Finding]) -> Text {
+  found = patterns.find(findings)
+  if found.is_empty() { return "No letter pattern caused trouble more than once.\n" }
+  var rows: List<List<Text>> = [["Times", "Letter pattern", "Printed > heard"]]
+  for pattern in found {
+    var examples = pattern.examples.first_items(examples_shown)
+      .map(example => "{example.printed} > {example.said}")
+    if pattern.examples.size > examples_shown { examples.push("...") }
+    rows.push(["{pattern.times}", patterns.describe(pattern.confusion), examples.join(", ")])
+  }
+
+  unicode.format_table(rows, [:right])
+}
+
 pub fn write(reading: Reading, rules: Rules) -> Text {
   score = scoring.score(reading.events, rules)
-  summary(reading, score, rules) + findings_table(score)
+  summary(reading, score, rules) + findings_table(score) + "\n" + patterns_table(score.findings)
 }

@@ -7,6 +7,8 @@ test "a reading with no words has no accuracy" {
     Self-corrections  0
     Accuracy          none, as no words were scored
 
+    No letter pattern caused trouble more than once.
+
     """
 }
 
@@ -24,5 +26,12 @@ test "skipped lines are listed, and accuracy stops at 0" {
        2       1  Go                        ?                     misread
        2       2                            on up                 inserted
 
+    No letter pattern caused trouble more than once.
+
     """
+}
+
+test "a long list of examples is cut short" {
+  report = report_on("big[dig] bad[dad] bog[dog] bay[day] bid[did]")
+  expect report.ends_with("big > dig, bad > dad, bog > dog, bay > day, ...\n")
 }

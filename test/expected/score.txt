@@ -20,3 +20,8 @@ Line  Errors  Printed  Heard                 Result
    6       1  jumped   jump                  misread
    7       1  the      -                     omitted
    8       1  meal     mell, (prompt), meal  prompted
+
+Times  Letter pattern          Printed > heard
+    2  mixing up "e" and "ea"  beach > bench, meal > mell
+    2  mixing up "b" and "d"   big > dig, dog > bog
+    2  the ending "ed"         asked > ask, jumped > jump

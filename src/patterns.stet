@@ -1,0 +1,94 @@
+// Finds the confusions that keep coming back.
+import ./confusions { Confusion }
+import ./scoring { Finding }
+import ./words
+
+// Once may be chance.
+const min_times = 2
+
+pub data Example { printed: Text, said: Text }
+
+// `times` counts places in the passage, and not attempts. No two examples are the same.
+pub data Pattern { confusion: Confusion, times: Size, examples: List<Example> }
+
+// Self-corrected attempts count, since they show the same trouble. A name that's already been
+// counted doesn't, or one hard name would look like a pattern.
+fn examples_in(finding: Finding) -> Map<Confusion, Example> {
+  var found = Map<Confusion, Example>()
+  :word(word) = finding.event else return found
+  if finding.is_repeated_name { return found }
+  for step in word.steps {
+    :wrong(attempt) = step else continue
+    for confusion in confusions.in_attempt(word.printed, attempt) {
+      if not found.has(confusion) {
+        found[confusion] = Example { printed: word.printed, said: attempt.said }
+      }
+    }
+  }
+
+  found
+}
+
+// A team is only worth its own row if no single mistake accounts for all of its trouble.
+fn is_explained(
+  confusion: Confusion,
+  examples: [Example],
+  seen: Map<Confusion, List<Example>>,
+) -> Bool {
+  :team(team) = confusion else return false
+  seen.any((other, others) => {
+    involves_team = match other {
+      :mixed_up(first, second) => team == first or team == second
+      :left_out(unit) => team == unit
+      :added(_) | :team(_) | :ending(_) | :order => false
+    }
+
+    involves_team and Set.of(others).has_all(Set.of(examples))
+  })
+}
+
+fn distinct_examples(examples: [Example]) -> List<Example> {
+  var seen = Set<(Text, Text)>(), kept = List<Example>()
+  for example in examples {
+    if seen.add((words.spelling(example.printed), words.spelling(example.said))) {
+      kept.push(example)
+    }
+  }
+
+  kept
+}
+
+// The commonest come first, and ties are in the order that they were met.
+pub fn find(findings: [Finding]) -> List<Pattern> {
+  var seen = Map<Confusion, List<Example>>()
+  for finding in findings {
+    for confusion, example in examples_in(finding) {
+      seen.get_or_insert(confusion, []).push(example)
+    }
+  }
+
+  var patterns = List<Pattern>()
+  for confusion, examples in seen {
+    if examples.size >= min_times and not is_explained(confusion, examples, seen) {
+      patterns.push(Pattern {
+        confusion,
+        times: examples.size,
+        examples: distinct_examples(examples),
+      })
+    }
+  }
+
+  patterns.sort_by(pattern => -pattern.times)
+  patterns
+}
+
+pub fn describe(confusion: Confusion) -> Text {
+  match confusion {
+    :mixed_up(first, second) => "mixing up \"{first}\" and \"{second}\""
+    :left_out(unit) => "leaving out \"{unit}\""
+    :added(unit) => "adding \"{unit}\""
+    :team(team) => "the letters \"{team}\" together"
+    :ending(ending) => "the ending \"{ending}\""
+    :order => "reading letters in the wrong order"
+  }
+}

@@ -1,0 +1,34 @@
+import ./reading
+import ./rules { Rules }
+
+fn patterns_in(file: Str) -> Text {
+  found = find(scoring.score(reading.parse(file).events, Rules {}).findings)
+  found
+    .map(pattern => {
+      examples = pattern.examples.map(example => "{example.printed}/{example.said}").join(" ")
+      "{pattern.times} {describe(pattern.confusion)}: {examples}"
+    })
+    .join("; ")
+}
+
+test "a confusion has to come up at two places" {
+  expect patterns_in(each("big[dig]", "big[dig, d-, dog]", "baby[dady]")) == ""
+  expect patterns_in("big[dig] dog[bog, SC]") == `2 mixing up "b" and "d": big/dig dog/bog`
+}
+
+test "the commonest pattern comes first, and an example is shown once" {
+  expect patterns_in("asked[ask] jumped[jumps] Was[Saw] was[saw] on[no]")
+    == `3 reading letters in the wrong order: Was/Saw on/no; 2 the ending "ed": asked/ask jumped/jumps`
+}
+
+test "a team is named when it goes wrong in different ways" {
+  expect patterns_in("meat[met] beat[bat]") == `2 the letters "ea" together: meat/met beat/bat`
+  expect patterns_in("meat[met] beat[bet]") == `2 mixing up "e" and "ea": meat/met beat/bet`
+  expect patterns_in("meat[met] beat[bat] set[seat]")
+    == `2 mixing up "e" and "ea": meat/met set/seat; 2 the letters "ea" together: meat/met beat/bat`
+}
+
+test "repeated names and words after the stop make no pattern" {
+  expect patterns_in("[names: Ben]\nBen[Den] Ben[Den]") == ""
+  expect patterns_in("big[dig][STOP] dog[bog] bad[dad]") == ""
+}
