@@ -4,6 +4,7 @@ import io
 import scan
 import system
 import ./markup { Mistake }
+import ./parents
 import ./reading { Reading }
 import ./report
 import ./rules { Rules }
@@ -17,6 +18,7 @@ data Options {
 
 type Command =
   | score(file: cli.FileOrDash)    // print the figures, and what each mark counted for
+  | parents(file: cli.FileOrDash)  // print a plain account for parents
   | patterns(files: Files)         // print the letter patterns that recur over several readings
   | passage(file: cli.FileOrDash)  // print the passage without its marks
   | rules                          // print the rules in force, as a file to edit
@@ -61,6 +63,7 @@ fn run(options: Options) {
 
   output = match options.command {
     :score(file) => report.write(load_reading(file), in_force)
+    :parents(file) => parents.write(load_reading(file), in_force)
     :patterns(files) => {
       findings = files.flat_map(file => scoring.score(load_reading(file).events, in_force).findings)
       report.patterns_table(findings)

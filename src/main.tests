@@ -30,10 +30,13 @@ test "a file that can't be read ends with 2" with scenarios {
 
 const boat: [u8] = embed "../examples/boat.txt"
 const boat_score: [u8] = embed "../test/expected/score.txt"
+const boat_parents: [u8] = embed "../test/expected/parents.txt"
 
-test "score reports on the example" with scenarios {
+test "score and parents report on the example" with scenarios {
   with_tool(() => {
     expect run_command("score -", input: boat) == CommandResult { stdout: boat_score.utf8_lossy() }
+    expect run_command("parents -", input: boat)
+      == CommandResult { stdout: boat_parents.utf8_lossy() }
   })
 }
 

@@ -172,6 +172,10 @@ fn Parser.add_detail(edit self, label: Str, value: Str) {
   }
 
   if value.is_empty() { fail Refusal { message: "[{detail.name}: ...] is empty" } }
+  if value.char_list().any(c => c.is_unsafe_to_print()) {
+    fail Refusal { message: "[{detail.name}: ...] has a control character in it" }
+  }
+
   if detail == :names { @list_names(value) }
   @details[detail] = value
 }

@@ -1,0 +1,156 @@
+// The account for parents, in sentences and with no teachers' terms.
+import unicode
+import unicode/wrapping
+import ./attempts { Verdict }
+import ./figures { Level }
+import ./patterns
+import ./reading { Reading }
+import ./rules { Rules }
+import ./scoring { Finding, Score }
+
+const page_columns = 72
+const patterns_shown = 3
+const examples_shown = 2
+
+fn wrap(text: Str, columns: Int) -> List<Text> {
+  wrapping.at_spaces(text, F64(columns), word => F64(unicode.display_width(word)))
+}
+
+fn paragraph(text: Str) -> Text { wrap(text, page_columns).join("\n") + "\n" }
+
+fn section(heading: Str, points: [Text]) -> Text {
+  if points.is_empty() { return "" }
+  "\n{heading}\n"
+    + points.map(point => "- " + wrap(point, page_columns - 2).join("\n  ") + "\n").join("")
+}
+
+table times(count: Int) -> Text {
+  1    => "once"
+  2    => "twice"
+  else => "{count} times"
+}
+
+table advice(level: Level) -> Str {
+  :easy          => "This passage is easy enough to enjoy alone."
+  :instructional => "This passage is a good one to learn from, with an adult there to help."
+  :hard          => "This passage is too hard to read alone for now, so it's one to share."
+}
+
+fn opening(reading: Reading, child: Str) -> Text {
+  book = if reading.details.get(:book) is some(title) { " from \"{title}\"" } else { "" }
+  date = if reading.details.get(:date) is some(day) { " on {day}" } else { "" }
+  "{child} read aloud{book}{date}."
+}
+
+fn outcome(score: Score, rules: Rules) -> Text {
+  accuracy = figures.accuracy(score.words, score.errors)
+    else return "No words were scored, so there's no accuracy figure this time."
+  mistakes = if score.errors == 0 { "no mistakes" } else { score.errors.with_noun("mistake") }
+  share = if 0 < accuracy / 10 < 100 {
+    ", or about {accuracy / 10} words right in every 100"
+  } else {
+    ""
+  }
+
+  "We scored {score.words.with_noun("word")} and counted {mistakes}. "
+    + "That's an accuracy of {figures.percent(accuracy)}{share}. "
+    + advice(figures.level(accuracy, rules))
+}
+
+// Quotes the first of the findings that has something to quote.
+fn example(findings: [Finding]) -> Text {
+  for finding in findings {
+    if finding.event is :insertion(insertion) { return " (an extra \"{insertion.said}\")" }
+    :word(word) = finding.event else continue
+    if finding.verdict is :misread | :self_corrected
+        and word.steps.last_where(step => step is :wrong(_)) is some(:wrong(attempt)) {
+      return " (\"{attempt.said}\" for \"{word.printed}\")"
+    }
+
+    return " (\"{word.printed}\")"
+  }
+
+  ""
+}
+
+fn deed(verdict: Verdict, findings: [Finding]) -> Text {
+  count = findings.size
+  what = match verdict {
+    :right => "read {count.with_noun("word")} correctly"
+    :repeated => "repeated {count.with_noun("word")}"
+    :self_corrected => "noticed and fixed {count.with_noun("slip")} without any help"
+    :prompted => "needed a hint {times(count)}"
+    :told => "was told {count.with_noun("word")}"
+    :misread => "misread {count.with_noun("word")}"
+    :omitted => "left out {count.with_noun("word")}"
+    :inserted => "added to the text {times(count)}"
+    :skipped => "skipped {count.with_noun("line")}"
+  }
+
+  quoted = example(findings)
+  what + if count > 1 { quoted.replace_first("(", "(such as ") } else { quoted }
+}
+
+const troubles: [Verdict] = [:misread, :told, :prompted, :omitted, :inserted, :skipped, :repeated]
+
+// Between them, these points account for every error in the score.
+fn counted(findings: [Finding], child: Str) -> List<Text> {
+  troubles.filter_map(verdict => {
+    matching = findings.filter(finding => finding.verdict == verdict and finding.errors > 0)
+    if matching.is_empty() { return none }
+    errors = matching.sum(finding => finding.errors)
+    cost = if errors == matching.size and verdict != :skipped {
+      ""
+    } else {
+      ", which counts as {errors.with_noun("mistake")}"
+    }
+
+    "{child} {deed(verdict, matching)}{cost}."
+  })
+}
+
+fn not_counted(findings: [Finding], child: Str) -> List<Text> {
+  var points = troubles.filter_map(verdict => {
+    matching = findings.filter(
+      finding => finding.verdict == verdict and finding.errors == 0 and not finding.is_repeated_name
+    )
+    if matching.is_empty() { none } else { "{child} {deed(verdict, matching)}." }
+  })
+
+  names = findings.count(finding => finding.is_repeated_name)
+  if names > 0 {
+    slips = names.with_noun("later slip")
+    points.push("A name only counts the first time that it's missed, so we didn't count {slips}.")
+  }
+
+  points
+}
+
+fn praise(findings: [Finding], child: Str) -> List<Text> {
+  fixed = findings.filter(finding => finding.verdict == :self_corrected)
+  if fixed.is_empty() { return [] }
+  [
+    "{child} {deed(:self_corrected, fixed)}. Good readers check themselves like this, and it never counts as a mistake.",
+  ]
+}
+
+fn practice(findings: [Finding]) -> List<Text> {
+  patterns.find(findings).first_items(patterns_shown).map(pattern => {
+    examples = pattern.examples.first_items(examples_shown)
+      .map(example => "\"{example.said}\" for \"{example.printed}\"")
+    "Watch for {patterns.describe(pattern.confusion)}. This came up {times(pattern.times)}, as in {examples.join(" and ")}."
+  })
+}
+
+pub fn write(reading: Reading, rules: Rules) -> Text {
+  score = scoring.score(reading.events, rules)
+  child = reading.details.get(:child) else "Your child"
+  marked = score.findings.filter(finding => finding.verdict != :right)
+  paragraph(opening(reading, child))
+    + "\n"
+    + paragraph(outcome(score, rules))
+    + section("What went well", praise(marked, child))
+    + section("The mistakes that we counted", counted(marked, child))
+    + section("What we didn't count as a mistake", not_counted(marked, child))
+    + section("When you read together", practice(marked))
+}

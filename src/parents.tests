@@ -1,0 +1,24 @@
+// Returns the account on one line.
+fn account(file: Str, rules: Rules = Rules {}) -> Text {
+  write(reading.parse(file), rules).words().list().join(" ")
+}
+
+expect account("")
+  == "Your child read aloud. No words were scored, so there's no accuracy figure this time."
+
+expect account("[child: Al]\nGo on")
+  == "Al read aloud. We scored 2 words and counted no mistakes. That's an accuracy of 100.0%. "
+    + "This passage is easy enough to enjoy alone."
+
+test "a point says so when it counts as more or less than one mistake each" {
+  file = "[child: Al]\n[SKIP]One two three\nGo[+on up] now[+then]"
+  expect account(file).ends_with(
+    "The mistakes that we counted "
+      + "- Al added to the text twice (such as an extra \"on up\"), which counts as 3 mistakes. "
+      + "- Al skipped 1 line, which counts as 3 mistakes."
+  )
+  expect account(file, Rules { skipped_lines: :not_scored, insertions: :no_error }).ends_with(
+    "alone. What we didn't count as a mistake "
+      + "- Al added to the text twice (such as an extra \"on up\"). - Al skipped 1 line."
+  )
+}
