@@ -1,0 +1,191 @@
+// Makes up readings, types them out as a teacher would, and compares the program with a plain
+// model of README.md's rules. The model calls none of the program's code.
+import ./parents
+import ./reading
+import ./report
+import ./rules { Rules }
+
+table Printed | text: Str   | wrong: Str | name: Str {
+  big         | "big"       | "dig"      | ""
+  dog         | "“Dog,”"    | "bog"      | ""
+  bracketed   | "[[don't]]" | "do not"   | ""
+  sam         | "Sam"       | "Tom"      | "Sam"
+  sams        | "Sam’s"     | "same"     | "Sam"
+  rose        | "Rose."     | "Ross"     | "Rose"
+  flower      | "rose"      | "rows"     | ""
+}
+
+type Result = clean | repeated | corrected | prompted | missed
+
+// A * stands for a wrong attempt.
+table Marking | mark: Str       | result: Result {
+  unmarked    | ""              | :clean
+  repeat      | "[R]"           | :repeated
+  wrong       | "[*]"           | :missed
+  many_tries  | "[*, ?, *, R]"  | :missed
+  omitted     | "[-]"           | :missed
+  told        | "[*, T, SC]"    | :missed
+  prompted    | "[*, P, SC]"    | :prompted
+  corrected   | "[*, *, SC, R]" | :corrected
+  confirmed   | "[-, SC, T]"    | :corrected
+  relapsed    | "[*, SC, *]"    | :missed
+}
+
+table Extra  | mark: Str        | words: Int | corrections: Int {
+  nothing    | ""               | 0          | 0
+  one        | "[+so]"          | 1          | 0
+  two        | "[+so very]"     | 2          | 0
+  taken_back | "[+so very, SC]" | 0          | 1
+}
+
+table Fate  | mark: Str {
+  read      | ""
+  skipped   | "[SKIP]"
+  went_back | "[SKIP, SC]"
+  sent_back | "[SKIP, P]"
+}
+
+data Place { printed: Printed, marking: Marking, extra: Extra }
+data Line { fate: Fate, places: List<Place> } where places.size > 0
+
+fn typed(lines: [Line]) -> Text {
+  var file = ""
+  for line in lines {
+    marked = line.places.map(place => {
+      marks = place.marking.mark.replace("*", place.printed.wrong) + place.extra.mark
+      "{place.printed.text}{if line.fate == :skipped { "" } else { marks[..] }}"
+    })
+
+    file += "{line.fate.mark}{marked.join(" ")}\n"
+  }
+
+  file
+}
+
+fn printed(lines: [Line]) -> Text {
+  text = lines.map(line => line.places.map(place => place.printed.text).join(" ") + "\n").join("")
+  text.replace("[[", "[").replace("]]", "]")
+}
+
+// Listed names have to be in the passage, so every file ends with them, after its stop.
+const last_line = "Sam and Rose"
+
+fn file_of(read: [Line], unread: [Line]) -> Text {
+  "[names: Sam, Rose]\n{typed(read)}[STOP]\n{typed(unread)}{last_line}"
+}
+
+data Counts { words: Int = 0, errors: Int = 0, corrections: Int = 0 }
+
+fn model(lines: [Line], rules: Rules) -> Counts {
+  var counts = Counts {}, names_missed = List<Text>()
+  for line in lines {
+    if line.fate == :skipped {
+      if rules.skipped_lines != :not_scored { counts.words += line.places.size }
+      if rules.skipped_lines == :each_word { counts.errors += line.places.size }
+      if rules.skipped_lines == :one_error { counts.errors += 1 }
+      continue
+    }
+
+    if line.fate == :went_back { counts.corrections += 1 }
+    if line.fate == :sent_back and rules.prompts == :error and rules.skipped_lines != :not_scored {
+      counts.errors += 1
+    }
+
+    for place in line.places {
+      counts.words += 1
+      counts.corrections += place.extra.corrections
+      if rules.insertions == :error { counts.errors += place.extra.words }
+      outcome = place.marking.result
+      if outcome == :corrected { counts.corrections += 1 }
+      if outcome == :repeated and rules.repeats == :error { counts.errors += 1 }
+      if outcome == :missed or (outcome == :prompted and rules.prompts == :error) {
+        is_again = place.printed.name != "" and names_missed.has(place.printed.name)
+        if not is_again or rules.repeated_names == :every_time { counts.errors += 1 }
+        names_missed.push(place.printed.name)
+      }
+    }
+  }
+
+  counts
+}
+
+// Returns the first word after a label in the teacher's report.
+fn figure(text: Str, label: Str) -> Text {
+  row = text.lines().first_where(line => line.starts_with(label)) else panic("no {label}")
+  row[label.size..].words().first() else panic("no figure")
+}
+
+test "the reports show the model's figures" (read: List<Line>, unread: List<Line>, rules: Rules) {
+  parsed = reading.parse(file_of(read, unread))
+  expect parsed.passage == printed(read) + printed(unread) + last_line
+
+  counts = model(read, rules)
+  shown = report.write(parsed, rules)
+  expect figure(shown, "Words") == "{counts.words}"
+  expect figure(shown, "Errors") == "{counts.errors}"
+  expect figure(shown, "Self-corrections") == "{counts.corrections}"
+  if counts.words == 0 { return }
+
+  tenths = max(counts.words - counts.errors, 0) * 1000 / counts.words
+  expect figure(shown, "Accuracy") == "{tenths / 10}.{tenths % 10}%"
+  account = parents.write(parsed, rules).replace("\n", " ")
+  expect account.contains("We scored {counts.words.with_commas()} word")
+  expect account.contains(
+    "counted {if counts.errors == 0 { "no" } else { counts.errors.with_commas() }} mistake"
+  )
+  expect account.contains("accuracy of {tenths / 10}.{tenths % 10}%")
+}
+
+test "what follows the stop changes no report" (
+  read: List<Line>,
+  unread: List<Line>,
+  rules: Rules,
+) {
+  long = reading.parse(file_of(read, unread))
+  short = reading.parse(file_of(read, []))
+  expect report.write(long, rules) == report.write(short, rules)
+  expect parents.write(long, rules) == parents.write(short, rules)
+}
+
+type Key = Int where 0 <= it < 20
+
+const keys: [Str] = [
+  "[",
+  "]",
+  ",",
+  " ",
+  "\n",
+  "\r",
+  "-",
+  "+",
+  "'",
+  "é",
+  "\u{301}",
+  "a",
+  "Sam",
+  ":",
+  "[STOP]",
+  "[SKIP]",
+  "SC",
+  "[x]",
+  "[+x]",
+  ".",
+]
+
+test "any typing is scored or refused, and never crashes" (
+  read: List<Line>,
+  slips: List<(u16, Key)>,
+) {
+  var file = file_of(read, [])
+  for (position, key) in slips.first_items(3) {
+    file.insert(file.first_bytes(position % (file.size + 1)).size, keys[key])
+  }
+
+  parsed = reading.parse(file) catch mistake {
+    expect file[mistake.offset] is '[' | ']'
+    return
+  }
+
+  _ = report.write(parsed, Rules {})
+  _ = parents.write(parsed, Rules {})
+}
