@@ -84,7 +84,7 @@ pub fn check_speech(said: Str) {
   }
 
   for word in said.words() {
-    if word is "sc" | "t" | "p" | "r" {
+    if word is "sc" | "Sc" | "t" | "p" | "r" {
       fail Refusal { message: "write the code as {word.upper_ascii()}, or the sound as {word}-" }
     }
 
@@ -115,7 +115,7 @@ fn parse_attempt(said: Str, printed: Str) -> Step {
 
 // Reads a mark such as "house, h-, SC" on the word `printed`.
 pub fn parse(mark: Str, printed: Str) -> List<Step> {
-  var steps = List<Step>()
+  var steps = List<Step>(), has_corrected = false
   for part in mark.split(',') {
     match part.trim() {
       "" => fail Refusal { message: "this mark has an empty step" }
@@ -126,7 +126,8 @@ pub fn parse(mark: Str, printed: Str) -> List<Step> {
       "P" => steps.push(:prompted)
       "SC" => {
         // The teacher heard a slip, even if it wasn't written down.
-        if not steps.any(step => step.is_slip()) { steps.push(:unclear) }
+        if not has_corrected and not steps.any(step => step.is_slip()) { steps.push(:unclear) }
+        has_corrected = true
         steps.push(:right)
       }
       said => steps.push(parse_attempt(said, printed))

@@ -39,7 +39,18 @@ expect parse("A, I, do not", "The") == [
 ]
 
 test "a slip of the teacher's isn't held against the child" {
-  mark =
-    each("", "house,", "house SC", "house, sc", "t", "TOLD", "house horse", "P", "--", "a\u{1b}")
+  mark = each(
+    "",
+    "house,",
+    "house SC",
+    "house, sc",
+    "house, Sc",
+    "t",
+    "TOLD",
+    "house horse",
+    "P",
+    "--",
+    "a\u{1b}",
+  )
   expect parse(mark, "horse") fails Refusal { .. }
 }

@@ -7,7 +7,7 @@ import ./reading { Detail, Reading }
 import ./rules { Rules }
 import ./scoring { Finding, Score }
 
-const skipped_line_columns = 24
+const printed_columns = 30
 const examples_shown = 4
 
 table label(verdict: Verdict) -> Str {
@@ -43,14 +43,16 @@ fn finding_row(finding: Finding) -> List<Text> {
       word.steps.map(step => describe_step(step, word.printed)).join(", "),
     )
     :insertion(insertion) => (insertion.line, "", insertion.said)
-    :skipped_line(skipped) =>
-      (skipped.line, unicode.truncate(skipped.printed, skipped_line_columns), "-")
+    :skipped_line(skipped) => (skipped.line, skipped.printed, "-")
     :late_line(late) => (late.line, "(whole line)", "(skipped, then read)")
     :stop => panic("the stopping mark has no finding")
   }
 
-  note = if finding.is_repeated_name { ", name already counted" } else { "" }
-  ["{line}", "{finding.errors}", printed, heard, "{label(finding.verdict)}{note}"]
+  note = if finding.is_repeated_name { " (name again)" } else { "" }
+
+  // Every row is padded to the widest cell, so only the last column may be of any length.
+  shortened = unicode.truncate(printed, printed_columns)
+  ["{line}", "{finding.errors}", "{label(finding.verdict)}{note}", shortened, heard]
 }
 
 fn findings_table(score: Score) -> Text {
@@ -61,7 +63,7 @@ fn findings_table(score: Score) -> Text {
   })
 
   if rows.is_empty() { return "" }
-  heading: List<Text> = ["Line", "Errors", "Printed", "Heard", "Result"]
+  heading: List<Text> = ["Line", "Errors", "Result", "Printed", "Heard"]
   "\n" + unicode.format_table([heading] + rows, [:right, :right])
 }
 

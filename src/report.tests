@@ -20,11 +20,11 @@ test "skipped lines are listed, and accuracy stops at 0" {
     Accuracy          0.0%
     Level             hard
 
-    Line  Errors  Printed                   Heard                 Result
-       1       8  Once upon a time there …  -                     line skipped
-       2       0  (whole line)              (skipped, then read)  self-corrected
-       2       1  Go                        ?                     misread
-       2       2                            on up                 inserted
+    Line  Errors  Result          Printed                         Heard
+       1       8  line skipped    Once upon a time there was a …  -
+       2       0  self-corrected  (whole line)                    (skipped, then read)
+       2       1  misread         Go                              ?
+       2       2  inserted                                        on up
 
     No letter pattern caused trouble more than once.
 

@@ -8,18 +8,18 @@ Self-corrections  2 (rate 1:5)
 Accuracy          92.5%
 Level             instructional
 
-Line  Errors  Printed  Heard                 Result
-   1       1  Siobhan  Sob-, (told)          told
-   1       0  beach    bench, beach          self-corrected
-   2       1           little                inserted
-   2       1  big      dig                   misread
-   3       1  asked    ask                   misread
-   4       0  Siobhan  Susan                 misread, name already counted
-   5       0  the      (repeat)              repeated
-   6       0  dog      bog, dog              self-corrected
-   6       1  jumped   jump                  misread
-   7       1  the      -                     omitted
-   8       1  meal     mell, (prompt), meal  prompted
+Line  Errors  Result                Printed  Heard
+   1       1  told                  Siobhan  Sob-, (told)
+   1       0  self-corrected        beach    bench, beach
+   2       1  inserted                       little
+   2       1  misread               big      dig
+   3       1  misread               asked    ask
+   4       0  misread (name again)  Siobhan  Susan
+   5       0  repeated              the      (repeat)
+   6       0  self-corrected        dog      bog, dog
+   6       1  misread               jumped   jump
+   7       1  omitted               the      -
+   8       1  prompted              meal     mell, (prompt), meal
 
 Times  Letter pattern          Printed > heard
     2  mixing up "e" and "ea"  beach > bench, meal > mell

@@ -1,0 +1,25 @@
+#!/bin/sh
+# Runs the built program on far more than a child could read.
+set -eu
+
+# A million words, with one error and one self-correction in every ten.
+awk 'BEGIN { for (i = 0; i < 100000; i++) print "A big[dig] dog[bog, SC] ran up the hill to see me." }' > long
+"$PROGRAM" score long > out
+grep -q '^Words  *1000000$' out
+grep -q '^Accuracy  *90.0%$' out
+"$PROGRAM" parents long > out
+grep -q "100,000 mistakes" out
+"$PROGRAM" patterns long long | grep -q '^400000  mixing up "b" and "d"'
+sed 's/\[[^]]*\]//g' long > printed
+"$PROGRAM" passage long | cmp - printed
+
+# One huge mark mustn't widen all the other rows.
+awk 'BEGIN {
+  printf "horse["
+  for (i = 0; i < 20000; i++) printf "R, "
+  for (i = 0; i < 20000; i++) printf "SC, "
+  print "R]"
+  for (i = 0; i < 2000; i++) print "big[dig]"
+}' > wide
+"$PROGRAM" score wide > out
+test "$(wc -c < out)" -lt 1000000
