@@ -17,3 +17,29 @@
 5. Repeated names and skipped lines cost what the school's rules say, and no more.
 6. The accuracy is never overstated, and the level always agrees with the accuracy that's shown.
 7. A mark that can't be understood is refused with its place, and never guessed at or dropped.
+
+## Other rules that a user would notice
+- Contractions, hyphenated words, "a.m." and "1,000" are one word each. A dash or a line break
+  separates words, even after a hyphen.
+- An attempt is compared with its word without regard to capitals, hyphens or spaces. Apostrophes
+  and accents count.
+- An attempt that ends in a hyphen, or has hyphens where the word has none, is sounding out. It's a
+  slip only if it isn't how the word starts. A word that's never said whole is misread.
+- `[SC]` with no slip written before it is still a self-correction.
+- Help that comes after the child has put a word right doesn't undo the self-correction.
+- A name matches only where it's printed with a capital, with or without 's. Each word of a listed
+  name is a name of its own, and a name that's nowhere in the passage is refused.
+- A name that's self-corrected, repeated or in a skipped line doesn't use up its one error.
+- A skipped line's words are among the words scored, unless skipped lines are "not scored". Then
+  being sent back to a line costs nothing either. Otherwise that costs what a prompt does.
+- If repeats are errors, a word costs one however often it's repeated, and none if it was
+  self-corrected.
+- Accuracy doesn't go below 0%. A reading with no words has no accuracy and no level.
+- The error rate is one in every so many words, and the self-correction rate is one in every so many
+  errors and self-corrections together, each to the nearest whole number.
+- A letter pattern has to come up at two places. Self-corrected attempts count toward it. A name
+  that's already been counted doesn't, nor does a guess that shares under half of the word's letters
+  and letter teams. Parents are shown the three commonest patterns.
+- The reports number lines as in the printed passage, and mistakes as in the file.
+- Marks after the stop aren't scored, but still have to make sense. A second stop is refused.
+- A byte-order mark at the start of a file isn't part of the passage.
