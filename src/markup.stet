@@ -42,7 +42,6 @@ pub fn separate(file: [u8]) -> Separated {
 
   var passage = List<u8>(), marks = List<Mark>(), offset: Size = 0
   while offset < file.size {
-    invariant offset <= file.size
     invariant match unmarked(file[offset..], passage.is_empty() or passage.last() == '\n') {
       some(left) => unmarked(file, true) == passage + left
       none => unmarked(file, true) is none
