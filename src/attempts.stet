@@ -91,7 +91,8 @@ pub fn check_speech(said: Str) {
     is_in_capitals = word.char_list().all(unicode.is_upper)
     if is_in_capitals and word is not "A" | "I" | "O" {
       fail Refusal {
-        message: "\"{said}\" isn't a code here; put commas between steps, and speech in small letters",
+        message: "\"{said}\" isn't a code here; "
+          + "put commas between steps, and speech in small letters",
       }
     }
   }
@@ -106,7 +107,8 @@ fn parse_attempt(said: Str, printed: Str) -> Step {
   if letters == target { return :right }
   if said.words().any(word => words.spelling(word) == target) {
     fail Refusal {
-      message: "\"{said}\" includes the word itself; put commas between attempts, or use [+word]",
+      message: "\"{said}\" includes the word itself; "
+        + "put commas between attempts, or use [+word]",
     }
   }
 

@@ -130,7 +130,8 @@ fn praise(findings: [Finding], child: Str) -> List<Text> {
   fixed = findings.filter(finding => finding.verdict == :self_corrected)
   if fixed.is_empty() { return [] }
   [
-    "{child} {deed(:self_corrected, fixed)}. Good readers check themselves like this, and it never counts as a mistake.",
+    "{child} {deed(:self_corrected, fixed)}. "
+      + "Good readers check themselves like this, and it never counts as a mistake.",
   ]
 }
 
@@ -138,7 +139,8 @@ fn practice(findings: [Finding]) -> List<Text> {
   patterns.find(findings).first_items(patterns_shown).map(pattern => {
     examples = pattern.examples.first_items(examples_shown)
       .map(example => "\"{example.said}\" for \"{example.printed}\"")
-    "Watch for {patterns.describe(pattern.confusion)}. This came up {times(pattern.times)}, as in {examples.join(" and ")}."
+    "Watch for {patterns.describe(pattern.confusion)}. "
+      + "This came up {times(pattern.times)}, as in {examples.join(" and ")}."
   })
 }
 
