@@ -44,8 +44,36 @@ pub spec fn is_corrected_unaided(steps: [Step]) -> Bool {
   }
 }
 
+// The child said the word at one of the first `count` steps, and never slipped after that.
+spec fn is_right_for_good(steps: [Step], count: Int) -> Bool {
+  any at in 0..min(count, steps.size) {
+    steps[at] is :right
+      and every after in at..steps.size { steps[after] is not :wrong(_) | :unclear | :omitted }
+  }
+}
+
+// The teacher gave this kind of help before the child had the word right for good.
+pub spec fn needed_help(steps: [Step], help: Step) -> Bool {
+  any at in 0..steps.size { steps[at] == help and not is_right_for_good(steps, at) }
+}
+
+// The child got the word in the end, or had no trouble with it that was marked.
+pub spec fn is_read(steps: [Step]) -> Bool {
+  is_right_for_good(steps, steps.size)
+    or every step in steps { step is :repeated | :told | :prompted }
+}
+
 pub fn verdict(steps: [Step]) -> Verdict {
+  // Between them, these leave just one verdict for any steps.
+  spec is_told = needed_help(steps, :told)
+  spec is_unread = not is_told and not is_read(steps)
+  spec was_tried = any step in steps { step is :wrong(_) | :unclear | :started }
+  claim (result == :told) == is_told
+  claim (result == :misread) == (is_unread and was_tried)
+  claim (result == :omitted) == (is_unread and not was_tried)
+  claim (result == :prompted) == (not is_told and is_read(steps) and needed_help(steps, :prompted))
   claim (result == :self_corrected) == is_corrected_unaided(steps)
+  claim if result is :right | :repeated { (result == :repeated) == steps.has(:repeated) }
   claim result is not :inserted | :skipped
 
   // A slip that's never put right is never let off, and a word with no slip or help is never

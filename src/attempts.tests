@@ -23,6 +23,10 @@ test "help rules out a self-correction, unless it came afterward" {
   expect on_horse(each("house, SC, T", "house, horse, T, horse")) == :self_corrected
 }
 
+test "help with a word that the child already had right costs nothing" {
+  expect on_horse(each("horse, T", "horse, P, horse", "h-, horse, T")) == :right
+}
+
 test "sounding a word out isn't a slip, but the word has to be finished" {
   expect on_horse(each("h-, hor-, horse", "h-or-se, horse")) == :right
   expect on_horse(each("h-", "h-or-se")) == :misread

@@ -62,9 +62,26 @@ pub spec fn words_due(event: Event, rules: Rules) -> Int {
   }
 }
 
+pub spec fn verdict_due(event: Event) -> Verdict? {
+  match event {
+    :word(word) => attempts.verdict(word.steps)
+    :insertion(insertion) => if insertion.is_corrected { :self_corrected } else { :inserted }
+    :skipped_line(_) => :skipped
+    :late_line(line) => if line.was_prompted { :prompted } else { :self_corrected }
+    :stop => none
+  }
+}
+
+// The teacher gave this kind of help at a word that the child hadn't yet said.
+pub spec fn is_helped_first(event: Event, help: attempts.Step) -> Bool {
+  event is :word(word)
+    and any at in 0..word.steps.size { word.steps[at] == help and not word.steps[..at].has(:right) }
+}
+
 pub spec fn is_fair(finding: Finding, events: [Event], at: Int, rules: Rules) -> Bool {
   event = events.get(at) else return false
   finding.event == event
+    and finding.verdict == verdict_due(event)
     and (finding.verdict is :self_corrected) == is_corrected_unaided(event)
     and finding.words == words_due(event, rules)
     and finding.is_repeated_name == is_excused(events, at, rules)

@@ -118,6 +118,14 @@ pub fn score(events: [Event], rules: Rules) -> Score {
     if finding.event is :word(word) { finding.errors <= min(word.steps.size, 1) }
   }
 
+  // Nor is a child credited with a word that the teacher had to give, unless it's an excused name
+  // or the school lets prompts go.
+  claim every finding in result.findings {
+    is_charged_help = is_helped_first(finding.event, :told)
+      or (is_helped_first(finding.event, :prompted) and rules.prompts is :error)
+    if is_charged_help { finding.errors == 1 or finding.is_repeated_name }
+  }
+
   stop = events.find_where(event => event is :stop) else events.size
   findings = judge_all(events[..stop], rules)
   Score {
