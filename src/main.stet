@@ -3,6 +3,7 @@ import cli
 import io
 import scan
 import system
+import ./figures
 import ./markup { Mistake }
 import ./parents
 import ./reading { Reading }
@@ -26,6 +27,17 @@ type Command =
 type Files = List<cli.FileOrDash> where it.size > 0
 
 Options is cli.Cli { rules as "--rules FILE", command as "COMMAND" }
+
+// These are the rules from the file that the command line names, or the defaults if it names none.
+spec fn is_in_force(used: Rules) -> Bool {
+  any cli.read<Options>(_, _, _, _, _) returned options {
+    if options.rules is none { used == Rules {} } else { rules.parse returned used }
+  }
+}
+
+// No command, now or later, scores a reading or finds its level by any other rules.
+claim before scoring.score(_, used) { is_in_force(used) }
+claim before figures.level(_, used) { is_in_force(used) }
 
 table Problem | exit_code: u8 {
   mistake     | 1

@@ -52,6 +52,22 @@ test "a rules file changes the score, and a mistake in it stops the run" with sc
   })
 }
 
+test "the school's rules reach the parents' account and the letter patterns" with scenarios {
+  with_tool(() => {
+    write_file("in", "[names: Ben]\nBen[Den] ran to Ben[Den].")
+    write_file("school", "repeated names = every time\neasy from = 50\ninstructional from = 40")
+
+    usual = run_command("parents in").stdout
+    expect usual.contains("counted 1 mistake.") and usual.contains("too hard")
+    ours = run_command("parents in --rules school").stdout
+    expect ours.contains("counted 2 mistakes.") and ours.contains("easy enough")
+
+    expect run_command("patterns in").stdout.starts_with("No letter pattern")
+    expect run_command("patterns in --rules school").stdout.contains(`2  mixing up "b" and "d"`)
+    expect run_command("rules --rules school").stdout.contains("easy from = 50%")
+  })
+}
+
 test "patterns adds up several readings, each as far as its own stop" with scenarios {
   with_tool(() => {
     write_file("monday", "big[dig][STOP] bad[dad]")
