@@ -115,6 +115,39 @@ fn figure(text: Str, label: Str) -> Text {
   row[label.size..].words().first() else panic("no figure")
 }
 
+table Level     | advice: Str {
+  easy          | "easy enough to enjoy alone"
+  instructional | "a good one to learn from"
+  hard          | "too hard to read alone"
+}
+
+fn level_of(tenths: Int, rules: Rules) -> Level {
+  if tenths < rules.easy_from * 10 {
+    if tenths < rules.instructional_from * 10 { :hard } else { :instructional }
+  } else {
+    :easy
+  }
+}
+
+// Returns the levels whose advice the parents are given.
+fn advised(account: Str) -> List<Level> {
+  Level.all.filter(level => account.replace("\n", " ").contains(level.advice))
+}
+
+// Of 201 words, one more error takes the accuracy from just over a level to just under it.
+test "both reports change level exactly where the school's levels start" {
+  (easy_from, instructional_from) = each((95, 90), (98, 93), (80, 60), (90, 90), (100, 1))
+  rules = Rules { easy_from, instructional_from }
+  words = each(100, 201)
+  most_errors = words * (100 - each(easy_from, instructional_from)) / 100
+  errors = most_errors + each(0, 1)
+  parsed = reading.parse("no[-] ".repeat(errors) + "yes ".repeat(words - errors))
+
+  level = level_of((words - errors) * 1000 / words, rules)
+  expect figure(report.write(parsed, rules), "Level") == level.name
+  expect advised(parents.write(parsed, rules)) == [level]
+}
+
 test "the reports show the model's figures" (read: List<Line>, unread: List<Line>, rules: Rules) {
   parsed = reading.parse(file_of(read, unread))
   expect parsed.passage == printed(read) + printed(unread) + last_line
@@ -134,6 +167,8 @@ test "the reports show the model's figures" (read: List<Line>, unread: List<Line
     "counted {if counts.errors == 0 { "no" } else { counts.errors.with_commas() }} mistake"
   )
   expect account.contains("accuracy of {tenths / 10}.{tenths % 10}%")
+  expect figure(shown, "Level") == level_of(tenths, rules).name
+  expect advised(account) == [level_of(tenths, rules)]
 }
 
 test "what follows the stop changes no report" (
