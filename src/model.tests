@@ -171,6 +171,27 @@ test "the reports show the model's figures" (read: List<Line>, unread: List<Line
   expect advised(account) == [level_of(tenths, rules)]
 }
 
+// Reads a point as a parent would. It's worth what it says it counts as, or else one mistake for
+// each time that the thing happened.
+fn mistakes_in(point: Str) -> Int {
+  claimed = point.cut_text("counts as ").1 else point.cut('(').0
+  for word in claimed.words() {
+    bare = word.replace(",", "").trim_suffix(".")
+    if bare == "once" { return 1 }
+    if bare == "twice" { return 2 }
+    if bare.to_int() is some(number) { return number }
+  }
+
+  panic("no number in {point}")
+}
+
+test "the mistakes listed for parents add up to their total" (read: List<Line>, rules: Rules) {
+  account = parents.write(reading.parse(file_of(read, [])), rules)
+  listed = (account.cut_text("The mistakes that we counted").1 else "").cut_text("\n\n").0
+  points = listed.replace("\n  ", " ").lines().filter(line => line.starts_with("- "))
+  expect points.sum(point => mistakes_in(point)) == model(read, rules).errors
+}
+
 test "what follows the stop changes no report" (
   read: List<Line>,
   unread: List<Line>,

@@ -93,19 +93,52 @@ fn deed(verdict: Verdict, findings: [Finding]) -> Text {
 
 const troubles: [Verdict] = [:misread, :told, :prompted, :omitted, :inserted, :skipped, :repeated]
 
-// Between them, these points account for every error in the score.
-fn counted(findings: [Finding], child: Str) -> List<Text> {
-  troubles.filter_map(verdict => {
-    matching = findings.filter(finding => finding.verdict == verdict and finding.errors > 0)
-    if matching.is_empty() { return none }
-    errors = matching.sum(finding => finding.errors)
-    cost = if errors == matching.size and verdict != :skipped {
+// The findings of one kind that cost something, and what they cost together.
+data Tally { verdict: Verdict, findings: List<Finding>, errors: Int }
+
+fn tally(findings: [Finding], verdict: Verdict) -> Tally {
+  claim result.errors == errors_with(findings, verdict)
+  claim if result.findings.is_empty() { result.errors == 0 }
+
+  matching = findings.filter(finding => finding.verdict == verdict and finding.errors > 0)
+  Tally { verdict, errors: matching.sum(finding => finding.errors), findings: matching }
+}
+
+spec fn errors_with(findings: [Finding], verdict: Verdict) -> Int {
+  findings.sum(finding => if finding.verdict == verdict { finding.errors } else { 0 })
+}
+
+spec fn only_troubles_cost(findings: [Finding]) -> Bool {
+  every finding in findings { finding.errors == 0 or troubles.has(finding.verdict) }
+}
+
+proof fn troubles_cover_the_errors(findings: [Finding]) {
+  require only_troubles_cost(findings)
+  claim troubles.sum(verdict => errors_with(findings, verdict))
+    == findings.sum(finding => finding.errors)
+
+  if findings.size > 0 { troubles_cover_the_errors(findings[..findings.size - 1]) }
+}
+
+fn tallies(findings: [Finding]) -> List<Tally> {
+  proved require only_troubles_cost(findings)
+
+  // No error is left off the list, and none is on it twice.
+  claim result.sum(kind => kind.errors) == findings.sum(finding => finding.errors)
+
+  proof troubles_cover_the_errors(findings)
+  troubles.map(verdict => tally(findings, verdict)).filter(kind => not kind.findings.is_empty())
+}
+
+fn counted(kinds: [Tally], child: Str) -> List<Text> {
+  kinds.map(kind => {
+    cost = if kind.errors == kind.findings.size and kind.verdict != :skipped {
       ""
     } else {
-      ", which counts as {errors.with_noun("mistake")}"
+      ", which counts as {kind.errors.with_noun("mistake")}"
     }
 
-    "{child} {deed(verdict, matching)}{cost}."
+    "{child} {deed(kind.verdict, kind.findings)}{cost}."
   })
 }
 
@@ -145,6 +178,11 @@ fn practice(findings: [Finding]) -> List<Text> {
 }
 
 pub fn write(reading: Reading, rules: Rules) -> Text {
+  // The mistakes that are listed add up to the total that the parents are given.
+  claim before counted(kinds, _) {
+    any outcome(scored, _) returned _ { kinds.sum(kind => kind.errors) == scored.errors }
+  }
+
   score = scoring.score(reading.events, rules)
   child = reading.details.get(:child) else "Your child"
   marked = score.findings.filter(finding => finding.verdict != :right)
@@ -152,7 +190,7 @@ pub fn write(reading: Reading, rules: Rules) -> Text {
     + "\n"
     + paragraph(outcome(score, rules))
     + section("What went well", praise(marked, child))
-    + section("The mistakes that we counted", counted(marked, child))
+    + section("The mistakes that we counted", counted(tallies(marked), child))
     + section("What we didn't count as a mistake", not_counted(marked, child))
     + section("When you read together", practice(marked))
 }
