@@ -21,8 +21,8 @@
 ## Other rules that a user would notice
 - Contractions, hyphenated words, "a.m." and "1,000" are one word each. A dash or a line break
   separates words, even after a hyphen.
-- An attempt is compared with its word without regard to capitals, hyphens or spaces. Apostrophes
-  and accents count.
+- An attempt is compared with its word without regard to capitals, hyphens, spaces, or a full stop
+  or apostrophe at either end. Accents count, and so do apostrophes inside the word.
 - An attempt that ends in a hyphen, or has hyphens where the word has none, is sounding out. It's a
   slip only if it isn't how the word starts. A word that's never said whole is misread.
 - `[SC]` with no slip written before it is still a self-correction.

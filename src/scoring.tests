@@ -10,6 +10,11 @@ expect totals("The horse[house, SC] ran[+far, SC].") == (3, 0, 2)
 expect totals("The horse[house][STOP] ran[run, SC][+far].\n[SKIP]It fell") == (2, 1, 0)
 expect totals("[STOP]Go[-]") == (0, 0, 0)
 
+test "a correction that's typed just as the word is printed is no error" {
+  printed = each("Mr.", "a.m.", "dogs’", "'tis", "horse.")
+  expect totals("{printed}[um, {printed}]") == (1, 0, 1)
+}
+
 test "insertions, repeats and prompts cost what the rules say" {
   expect totals("The[+big old] horse") == (2, 2, 0)
   expect totals("The[+big old] horse", Rules { insertions: :no_error }) == (2, 0, 0)

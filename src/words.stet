@@ -42,8 +42,11 @@ pub fn find(text: Str) -> List<Span> {
   spans
 }
 
+const edge_punctuation = ascii_set(".'")
+
 // Returns the letters that a listener would go by. Capitals, hyphens, spaces and the way an accent
-// or an apostrophe was typed make no difference.
+// or an apostrophe was typed make no difference. Nor does punctuation at either end, which `find`
+// leaves out of Mr. and dogs', but a teacher would type.
 pub fn spelling(word: Str) -> Text {
   var letters = ""
   for c in unicode.name_key(word).chars {
@@ -51,5 +54,5 @@ pub fn spelling(word: Str) -> Text {
     letters.push_char(if is_apostrophe(c) { '\'' } else { c })
   }
 
-  letters
+  letters.trim_chars(edge_punctuation)
 }

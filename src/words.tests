@@ -11,6 +11,8 @@ expect words_in("cafe\u{301} Zoë привет") == "cafe\u{301}|Zoë|приве
 expect spelling("Sam’s") == "sam's"
 expect spelling("Well-known") == spelling("well known")
 expect spelling("CAFE\u{301}") == "café"
+expect spelling(each("’Tis", "'tis.")) == "tis"
+expect spelling("a.m.") != spelling("am")
 expect spelling("we're") != spelling("were")
 
 test "words are apart and in order, and every letter is in one" (text: Text) {
