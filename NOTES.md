@@ -25,6 +25,8 @@
   or apostrophe at either end. Accents count, and so do apostrophes inside the word.
 - An attempt that ends in a hyphen, or has hyphens where the word has none, is sounding out. It's a
   slip only if it isn't how the word starts. A word that's never said whole is misread.
+- A code that's run together with something else, as in `[SC.]`, `[R2]` or `[h-T]`, is refused.
+  Before a hyphen, as in `[T-]`, the same letters are a sound.
 - `[SC]` with no slip written before it is still a self-correction.
 - Help that comes after the child has put a word right doesn't undo the self-correction.
 - A name matches only where it's printed with a capital, with or without 's. Each word of a listed

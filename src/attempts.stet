@@ -102,6 +102,16 @@ pub fn verdict(steps: [Step]) -> Verdict {
 // Why a mark can't be understood.
 pub data Refusal { message: Text }
 
+const code_breaks = ascii_set(".0123456789")
+
+// Whether a code has been run together with something else, as in SC., R2, house.T or h-T. Before a
+// hyphen, the same letters are a sound.
+fn hides_code(word: Str) -> Bool {
+  word.split_in(code_breaks).any(piece => {
+    (piece.cut_last('-').1 else piece) is "SC" | "T" | "P" | "R" | "STOP" | "SKIP"
+  })
+}
+
 // Refuses what's more likely to be a mistyped code than speech, since it would count as an error.
 pub fn check_speech(said: Str) {
   letters = said.char_list()
@@ -112,12 +122,13 @@ pub fn check_speech(said: Str) {
   }
 
   for word in said.words() {
-    if word is "sc" | "Sc" | "t" | "p" | "r" {
-      fail Refusal { message: "write the code as {word.upper_ascii()}, or the sound as {word}-" }
+    bare = word.trim_suffix(".")
+    if bare is "sc" | "Sc" | "sC" | "t" | "p" | "r" {
+      fail Refusal { message: "write the code as {bare.upper_ascii()}, or the sound as {bare}-" }
     }
 
     is_in_capitals = word.char_list().all(unicode.is_upper)
-    if is_in_capitals and word is not "A" | "I" | "O" {
+    if hides_code(word) or (is_in_capitals and word is not "A" | "I" | "O") {
       fail Refusal {
         message: "\"{said}\" isn't a code here; "
           + "put commas between steps, and speech in small letters",

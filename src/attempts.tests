@@ -58,3 +58,15 @@ test "a slip of the teacher's isn't held against the child" {
   )
   expect parse(mark, "horse") fails Refusal { .. }
 }
+
+test "a code that's run together with something else isn't taken for speech" {
+  code = each("SC", "T", "P", "R", "STOP", "SKIP")
+  mark = each("*.", ".*", "*2", "house.*", "h-*", "-*", "house, *.").replace("*", code)
+  expect parse(mark, "horse") fails Refusal { .. }
+}
+
+expect parse(each("house, sc.", "house, sC", "r."), "horse") fails Refusal { .. }
+
+test "speech that only looks like a code is accepted" {
+  expect on_horse(each("T-", "SC-", "T-shirt", "Tom", "p.m.", "2p", "stop.")) == :misread
+}
