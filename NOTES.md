@@ -23,6 +23,8 @@
   separates words, even after a hyphen.
 - An attempt is compared with its word without regard to capitals, hyphens, spaces, or a full stop
   or apostrophe at either end. Accents count, and so do apostrophes inside the word.
+- In a mark too, a comma or a colon between digits is part of a number, and 1000 is the same as
+  1,000. `12[21,12]` is refused, since it could be one attempt or two.
 - An attempt that ends in a hyphen, or has hyphens where the word has none, is sounding out. It's a
   slip only if it isn't how the word starts. A word that's never said whole is misread.
 - A code that's run together with something else, as in `[SC.]`, `[R2]` or `[h-T]`, is refused.

@@ -112,11 +112,14 @@ fn hides_code(word: Str) -> Bool {
   })
 }
 
+fn can_be_said(c: Char) -> Bool {
+  words.is_word_char(c) or words.is_hyphen(c) or c is ' ' | '\'' | '’' | '.'
+}
+
 // Refuses what's more likely to be a mistyped code than speech, since it would count as an error.
 pub fn check_speech(said: Str) {
-  letters = said.char_list()
-  is_speech = letters.any(words.is_word_char)
-    and letters.all(c => words.is_word_char(c) or words.is_hyphen(c) or c is ' ' | '\'' | '’' | '.')
+  is_speech = said.char_list().any(words.is_word_char)
+    and unicode.char_indices(said).all(((at, c)) => can_be_said(c) or words.is_in_number(said, at))
   if not is_speech {
     fail Refusal { message: "\"{said}\" is neither a code nor a spoken word" }
   }
@@ -151,13 +154,32 @@ fn parse_attempt(said: Str, printed: Str) -> Step {
     }
   }
 
+  // On the word 12, the mark 21,12 may be one number or a self-correction.
+  if unicode.char_indices(said)
+      .any(((at, c)) => c == ',' and words.spelling(said[at + 1..]) == target) {
+    fail Refusal {
+      message: "\"{said}\" may be one number or two; put a space after the comma, or leave it out",
+    }
+  }
+
   :wrong(Attempt { said, is_part })
+}
+
+fn split_at_commas(mark: Str) -> List<Str> {
+  var parts = List<Str>(), rest: Str? = mark
+  while rest is some(text) {
+    (part, after) = words.cut_outside_numbers(text, ',')
+    parts.push(part)
+    rest = after
+  }
+
+  parts
 }
 
 // Reads a mark such as "house, h-, SC" on the word `printed`.
 pub fn parse(mark: Str, printed: Str) -> List<Step> {
   var steps = List<Step>(), has_corrected = false
-  for part in mark.split(',') {
+  for part in split_at_commas(mark) {
     match part.trim() {
       "" => fail Refusal { message: "this mark has an empty step" }
       "-" => steps.push(:omitted)

@@ -70,3 +70,13 @@ expect parse(each("house, sc.", "house, sC", "r."), "horse") fails Refusal { .. 
 test "speech that only looks like a code is accepted" {
   expect on_horse(each("T-", "SC-", "T-shirt", "Tom", "p.m.", "2p", "stop.")) == :misread
 }
+
+test "a comma between digits is part of a number, unless that would be a guess" {
+  expect parse("2,000, 1000", "1,000")
+    == [:wrong(Attempt { said: "2,000", is_part: false }), :right]
+  expect verdict(parse("35", "3,5")) == :misread
+  expect verdict(parse("21, 12", "12")) == :self_corrected
+  expect parse("21,12", "12") fails Refusal { .. }
+  expect parse(each("100,1,000", "100,1000"), each("1,000", "1000")) fails Refusal { .. }
+  expect parse(each("9:", "a:b"), "9") fails Refusal { .. }
+}

@@ -101,7 +101,7 @@ fn Parser.add_attempts(edit self, mark: Mark) {
 }
 
 fn Parser.add_insertion(edit self, mark: Mark, text: Str) {
-  (speech, code) = text.cut(',')
+  (speech, code) = words.cut_outside_numbers(text, ',')
   if code is some(given) and given.trim() != "SC" {
     fail Refusal { message: "only SC can follow an insertion, as in [+very big, SC]" }
   }
@@ -196,7 +196,10 @@ fn Parser.add_mark(edit self, mark: Mark) {
   if text == "STOP" { return @stop() }
   (first, code) = text.cut(',')
   if first.trim() == "SKIP" { return @add_skip(mark, code) }
-  if text.cut(':') is (label, some(value)) { return @add_detail(label.trim(), value.trim()) }
+  if words.cut_outside_numbers(text, ':') is (label, some(value)) {
+    return @add_detail(label.trim(), value.trim())
+  }
+
   if text.strip_prefix("+") is some(inserted) { return @add_insertion(mark, inserted) }
   @add_attempts(mark)
 }

@@ -11,9 +11,11 @@ expect totals("The horse[house][STOP] ran[run, SC][+far].\n[SKIP]It fell") == (2
 expect totals("[STOP]Go[-]") == (0, 0, 0)
 
 test "a correction that's typed just as the word is printed is no error" {
-  printed = each("Mr.", "a.m.", "dogs’", "'tis", "horse.")
+  printed = each("Mr.", "a.m.", "dogs’", "'tis", "horse.", "1,000", "9:30")
   expect totals("{printed}[um, {printed}]") == (1, 0, 1)
 }
+
+expect totals("At[+9:30] 9:30[9:15] we[+1,000, SC] had[+2,000] 1,000[100,SC]") == (5, 3, 2)
 
 test "insertions, repeats and prompts cost what the rules say" {
   expect totals("The[+big old] horse") == (2, 2, 0)

@@ -15,9 +15,24 @@ fn is_apostrophe(c: Char) -> Bool { c is '\'' | '’' | 'ʼ' }
 // These include the soft hyphen, but no dash.
 pub fn is_hyphen(c: Char) -> Bool { c is '-' | '\u{2010}' | '\u{2011}' | '\u{ad}' }
 
-// Whether `middle` makes one word of its neighbors, as in don't, well-known, a.m. and 1,000.
+// Whether the byte at `at` is the comma or the colon of a number, as in 1,000 and 9:30.
+pub fn is_in_number(text: Str, at: Size) -> Bool {
+  text.bytes.slice(at - 1, at + 2) is some([before, ',' | ':', after])
+    and before.is_digit()
+    and after.is_digit()
+}
+
+// Cuts a text at the first `separator` that isn't part of a number.
+pub fn cut_outside_numbers(text: Str, separator: u8) -> (Str, Str?) {
+  for at, byte in text.bytes {
+    if byte == separator and not is_in_number(text, at) { return (text[..at], text[at + 1..]) }
+  }
+
+  (text, none)
+}
+
+// Whether `middle` makes one word of its neighbors, as in don't, well-known and a.m.
 fn joins(before: Char, middle: Char, after: Char) -> Bool {
-  if middle is ',' | ':' { return before.is_digit() and after.is_digit() }
   (is_apostrophe(middle) or is_hyphen(middle) or middle == '.')
     and is_word_char(before)
     and is_word_char(after)
@@ -28,6 +43,7 @@ pub fn find(text: Str) -> List<Span> {
   for (start, c) in unicode.char_indices(text) {
     end = start + c.utf8_size()
     if is_word_char(c)
+        or is_in_number(text, start)
         or (text.bytes.decode_char(end) is some((after, _)) and joins(before, c, after)) {
       if spans.last()?.end == start {
         spans[spans.size - 1].end = end
@@ -42,15 +58,21 @@ pub fn find(text: Str) -> List<Span> {
   spans
 }
 
+// The comma of 1,000 is silent, but that of 3,5 isn't.
+fn is_thousands_comma(text: Str, at: Size) -> Bool {
+  text[at] == ',' and text.bytes.slice(at + 1, at + 4) is some(group) and group.all(u8.is_digit)
+}
+
 const edge_punctuation = ascii_set(".'")
 
 // Returns the letters that a listener would go by. Capitals, hyphens, spaces and the way an accent
 // or an apostrophe was typed make no difference. Nor does punctuation at either end, which `find`
 // leaves out of Mr. and dogs', but a teacher would type.
 pub fn spelling(word: Str) -> Text {
+  key = unicode.name_key(word)
   var letters = ""
-  for c in unicode.name_key(word).chars {
-    if is_hyphen(c) or c.is_space() { continue }
+  for (at, c) in unicode.char_indices(key) {
+    if is_hyphen(c) or c.is_space() or is_thousands_comma(key, at) { continue }
     letters.push_char(if is_apostrophe(c) { '\'' } else { c })
   }
 
