@@ -140,11 +140,17 @@ pub fn check_speech(said: Str) {
   }
 }
 
+fn is_sounding_out(said: Str, printed: Str) -> Bool {
+  sounds = said.char_list()
+  (sounds.last() is some(last) and words.is_hyphen(last))
+    or (sounds.any(words.is_hyphen) and not printed.char_list().any(words.is_hyphen))
+}
+
 fn parse_attempt(said: Str, printed: Str) -> Step {
   check_speech(said)
   letters = words.spelling(said)
   target = words.spelling(printed)
-  is_part = said.ends_with("-") or (said.has('-') and not printed.char_list().any(words.is_hyphen))
+  is_part = is_sounding_out(said, printed)
   if is_part and target.starts_with(letters) { return :started }
   if letters == target { return :right }
   if said.words().any(word => words.spelling(word) == target) {

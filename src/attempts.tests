@@ -33,6 +33,12 @@ test "sounding a word out isn't a slip, but the word has to be finished" {
   expect verdict(parse("well-known", "Well-known")) == :right
 }
 
+test "a word processor's hyphens are sounding out too" {
+  hyphen = each("\u{2010}", "\u{2011}")
+  expect on_horse("h{hyphen}, horse") == :right
+  expect on_horse("h{hyphen}or{hyphen}se") == :misread
+}
+
 expect on_horse(each("R", "R, R", "horse, R")) == :repeated
 expect verdict([]) == :right
 
