@@ -158,6 +158,8 @@ fn Parser.list_names(edit self, list: Str) {
 
     @names.add(name_in(name))
   }
+
+  if @names.is_empty() { fail Refusal { message: "[names: ...] has no name in it" } }
 }
 
 fn Parser.add_detail(edit self, label: Str, value: Str) {

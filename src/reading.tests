@@ -74,6 +74,7 @@ test "listed names are found with a capital, and with or without 's" {
 }
 
 expect mistake_in("[names: Sma]\nSam") == "0: the name \"Sma\" isn't in the passage"
+expect mistake_in("[names: ?]\nSam") == "0: [names: ...] has no name in it"
 expect mistake_in("[age: 6]\n") == "0: \"age\" isn't child, book, date or names"
 expect mistake_in("Go\n[child: Al]\n") == "3: put [child: ...] above the passage"
 expect mistake_in("[date: 1]\n[date: 2]\n") == "10: [date: ...] is given twice"
