@@ -5,19 +5,24 @@ import ./reading
 import ./report
 import ./rules { Rules }
 
-table Printed | text: Str   | wrong: Str | name: Str {
-  big         | "big"       | "dig"      | ""
-  dog         | "“Dog,”"    | "bog"      | ""
-  bracketed   | "[[don't]]" | "do not"   | ""
-  sam         | "Sam"       | "Tom"      | "Sam"
-  sams        | "Sam’s"     | "same"     | "Sam"
-  rose        | "Rose."     | "Ross"     | "Rose"
-  flower      | "rose"      | "rows"     | ""
+table Printed | text: Str   | whole: Str | start: Str | wrong: Str | name: Str {
+  big         | "big"       | "big"      | "b-"       | "dig"      | ""
+  dog         | "“Dog,”"    | "dog"      | "do-"      | "bog"      | ""
+  bracketed   | "[[don't]]" | "don’t"    | "d-o-n"    | "do not"   | ""
+  sam         | "Sam"       | "Sam"      | "S-"       | "Tom"      | "Sam"
+  sams        | "Sam’s"     | "sam's"    | "Sam-"     | "same"     | "Sam"
+  rose        | "Rose."     | "Rose."    | "R-"       | "Ross"     | "Rose"
+  flower      | "rose"      | "rose"     | "r-"       | "rows"     | ""
+  hyphenated  | "well-fed"  | "well fed" | "well-"    | "well-led" | ""
+  title       | "Mr."       | "Mr."      | "M-"       | "Mrs."     | ""
+  digit       | "7"         | "7"        | "7-"       | "1"        | ""
+  thousand    | "£1,000"    | "1,000"    | "1-"       | "10,000"   | ""
+  time        | "9:30"      | "9:30"     | "9-"       | "9:13"     | ""
 }
 
 type Result = clean | repeated | corrected | prompted | missed
 
-// A * stands for a wrong attempt.
+// A * stands for a wrong attempt, a < for the word's first sounds, and a = for the whole word.
 table Marking | mark: Str       | result: Result {
   unmarked    | ""              | :clean
   repeat      | "[R]"           | :repeated
@@ -29,6 +34,13 @@ table Marking | mark: Str       | result: Result {
   corrected   | "[*, *, SC, R]" | :corrected
   confirmed   | "[-, SC, T]"    | :corrected
   relapsed    | "[*, SC, *]"    | :missed
+  just_told   | "[T]"           | :missed
+  just_hinted | "[P, =]"        | :prompted
+  said_again  | "[*, =]"        | :corrected
+  sounded_out | "[<, <, =]"     | :clean
+  unfinished  | "[<]"           | :missed
+  false_start | "[z-, <, =]"    | :corrected
+  stuck       | "[<, T, =]"     | :missed
 }
 
 table Extra  | mark: Str        | words: Int | corrections: Int {
@@ -48,37 +60,62 @@ table Fate  | mark: Str {
 data Place { printed: Printed, marking: Marking, extra: Extra }
 data Line { fate: Fate, places: List<Place> } where places.size > 0
 
+// The stop goes between the two parts of one line. If both are empty, it has a line of its own.
+data Session {
+  read: List<Line>,
+  before_stop: List<Place>,
+  after_stop: List<Place> = [],
+  unread: List<Line> = [],
+}
+
+fn with_marks(places: [Place]) -> Text {
+  marked = places.map(place => {
+    word = place.printed
+    mark =
+      place.marking.mark.replace("*", word.wrong).replace("<", word.start).replace("=", word.whole)
+    "{word.text}{mark}{place.extra.mark}"
+  })
+
+  marked.join(" ")
+}
+
+fn without_marks(places: [Place]) -> Text { places.map(place => place.printed.text).join(" ") }
+
 fn typed(lines: [Line]) -> Text {
   var file = ""
   for line in lines {
-    marked = line.places.map(place => {
-      marks = place.marking.mark.replace("*", place.printed.wrong) + place.extra.mark
-      "{place.printed.text}{if line.fate == :skipped { "" } else { marks[..] }}"
-    })
-
-    file += "{line.fate.mark}{marked.join(" ")}\n"
+    text = if line.fate == :skipped { without_marks(line.places) } else { with_marks(line.places) }
+    file += "{line.fate.mark}{text}\n"
   }
 
   file
 }
 
-fn printed(lines: [Line]) -> Text {
-  text = lines.map(line => line.places.map(place => place.printed.text).join(" ") + "\n").join("")
-  text.replace("[[", "[").replace("]]", "]")
-}
-
 // Listed names have to be in the passage, so every file ends with them, after its stop.
 const last_line = "Sam and Rose"
 
-fn file_of(read: [Line], unread: [Line]) -> Text {
-  "[names: Sam, Rose]\n{typed(read)}[STOP]\n{typed(unread)}{last_line}"
+fn file_of(session: Session) -> Text {
+  space = if session.before_stop.is_empty() or session.after_stop.is_empty() { "" } else { " " }
+  "[names: Sam, Rose]\n{typed(session.read)}"
+    + "{with_marks(session.before_stop)}[STOP]{space}{with_marks(session.after_stop)}\n"
+    + "{typed(session.unread)}{last_line}"
+}
+
+fn as_lines(places: [Place]) -> List<Line> {
+  if places.is_empty() { [] } else { [Line { fate: :read, places }] }
+}
+
+fn printed(session: Session) -> Text {
+  lines = session.read + as_lines(session.before_stop + session.after_stop) + session.unread
+  text = lines.map(line => without_marks(line.places) + "\n").join("")
+  text.replace("[[", "[").replace("]]", "]") + last_line
 }
 
 data Counts { words: Int = 0, errors: Int = 0, corrections: Int = 0 }
 
-fn model(lines: [Line], rules: Rules) -> Counts {
+fn model(session: Session, rules: Rules) -> Counts {
   var counts = Counts {}, names_missed = List<Text>()
-  for line in lines {
+  for line in session.read + as_lines(session.before_stop) {
     if line.fate == :skipped {
       if rules.skipped_lines != :not_scored { counts.words += line.places.size }
       if rules.skipped_lines == :each_word { counts.errors += line.places.size }
@@ -148,11 +185,11 @@ test "both reports change level exactly where the school's levels start" {
   expect advised(parents.write(parsed, rules)) == [level]
 }
 
-test "the reports show the model's figures" (read: List<Line>, unread: List<Line>, rules: Rules) {
-  parsed = reading.parse(file_of(read, unread))
-  expect parsed.passage == printed(read) + printed(unread) + last_line
+test "the reports show the model's figures" (session: Session, rules: Rules) {
+  parsed = reading.parse(file_of(session))
+  expect parsed.passage == printed(session)
 
-  counts = model(read, rules)
+  counts = model(session, rules)
   shown = report.write(parsed, rules)
   expect figure(shown, "Words") == "{counts.words}"
   expect figure(shown, "Errors") == "{counts.errors}"
@@ -185,20 +222,26 @@ fn mistakes_in(point: Str) -> Int {
   panic("no number in {point}")
 }
 
-test "the mistakes listed for parents add up to their total" (read: List<Line>, rules: Rules) {
-  account = parents.write(reading.parse(file_of(read, [])), rules)
+test "the mistakes listed for parents add up to their total" (session: Session, rules: Rules) {
+  account = parents.write(reading.parse(file_of(session)), rules)
   listed = (account.cut_text("The mistakes that we counted").1 else "").cut_text("\n\n").0
   points = listed.replace("\n  ", " ").lines().filter(line => line.starts_with("- "))
-  expect points.sum(point => mistakes_in(point)) == model(read, rules).errors
+  expect points.sum(point => mistakes_in(point)) == model(session, rules).errors
 }
 
-test "what follows the stop changes no report" (
-  read: List<Line>,
-  unread: List<Line>,
-  rules: Rules,
-) {
-  long = reading.parse(file_of(read, unread))
-  short = reading.parse(file_of(read, []))
+test "every kind of word costs the same for the same mark" {
+  place = Place { printed: each(Printed.all), marking: each(Marking.all), extra: :nothing }
+  session = Session { read: [], before_stop: [place], after_stop: [place] }
+  rules = Rules { repeats: :error }
+  counts = model(session, rules)
+  shown = report.write(reading.parse(file_of(session)), rules)
+  expect figure(shown, "Errors") == "{counts.errors}"
+  expect figure(shown, "Self-corrections") == "{counts.corrections}"
+}
+
+test "what follows the stop changes no report" (session: Session, rules: Rules) {
+  long = reading.parse(file_of(session))
+  short = reading.parse(file_of(Session { ..session, after_stop: [], unread: [] }))
   expect report.write(long, rules) == report.write(short, rules)
   expect parents.write(long, rules) == parents.write(short, rules)
 }
@@ -229,10 +272,10 @@ const keys: [Str] = [
 ]
 
 test "any typing is scored or refused, and never crashes" (
-  read: List<Line>,
+  session: Session,
   slips: List<(u16, Key)>,
 ) {
-  var file = file_of(read, [])
+  var file = file_of(session)
   for (position, key) in slips.first_items(3) {
     file.insert(file.first_bytes(position % (file.size + 1)).size, keys[key])
   }
