@@ -1,5 +1,6 @@
 // Makes up readings, types them out as a teacher would, and compares the program with a plain
 // model of README.md's rules. The model calls none of the program's code.
+import ./markup
 import ./parents
 import ./reading
 import ./report
@@ -271,7 +272,13 @@ const keys: [Str] = [
   ".",
 ]
 
-test "any typing is scored or refused, and never crashes" (
+// Returns all that's understood from a file, or none if it's refused.
+fn meaning(file: Str) -> (List<reading.Event>, Map<reading.Detail, Text>)? {
+  parsed = reading.parse(file) catch _ { return none }
+  (parsed.events, parsed.details)
+}
+
+test "any typing is refused at a bracket, or scored with every mark taken in" (
   session: Session,
   slips: List<(u16, Key)>,
 ) {
@@ -287,4 +294,12 @@ test "any typing is scored or refused, and never crashes" (
 
   _ = report.write(parsed, Rules {})
   _ = parents.write(parsed, Rules {})
+
+  // The file never means the same without one of its marks.
+  for mark in markup.separate(file).marks {
+    without = file[..mark.offset] + file[mark.offset + mark.text.size + 2..].trim_prefix(
+      if mark.has_own_line { "\n" } else { "" }
+    )
+    expect meaning(without) != (parsed.events, parsed.details)
+  }
 }

@@ -1,0 +1,211 @@
+// Checks that every mark that's accepted has its effect, on the word that it was typed after and on
+// no other, whatever that word is.
+import ./attempts { Attempt, Step }
+import ./reading { Event, Insertion, LateLine, SkippedLine, Word }
+import ./words
+
+table Letters | text: Str {
+  a           | "a"
+  s           | "s"
+  the         | "the"
+  ben         | "Ben"
+  accented    | "é"
+  combining   | "e\u{301}"
+  russian     | "кот"
+  digit       | "7"
+  thousand    | "1,000"
+  time        | "9:30"
+  detail      | "names"
+}
+
+table Joint  | text: Str {
+  nothing    | ""
+  apostrophe | "'"
+  curly      | "’"
+  hyphen     | "-"
+  dot        | "."
+}
+
+table Punctuation | before: Str | after: Str {
+  bare            | ""          | ""
+  full_stop       | ""          | "."
+  speech          | "“"         | ",”"
+  apostrophes     | "'"         | "'"
+  brackets        | "("         | ")"
+  money           | "£"         | "!"
+}
+
+table Gap  | text: Str {
+  space    | " "
+  tab      | "\t"
+  no_break | "\u{a0}"
+  dash     | " — "
+}
+
+table Ending | text: Str | lines: Int {
+  line_feed  | "\n"      | 1
+  windows    | "\r\n"    | 1
+  paragraph  | "\n\n"    | 2
+}
+
+// A < stands for the word's first letters, and a = for the whole word.
+table Try      | typed: Str {
+  wrong        | "zoo"
+  wrong_number | "2,000"
+  wrong_start  | "z-"
+  start        | "<-"
+  whole        | "="
+  unclear      | "?"
+  omitted      | "-"
+  repeated     | "R"
+  told         | "T"
+  prompted     | "P, ?"
+  corrected    | "?, SC"
+}
+
+fn steps_of(attempt: Try) -> List<Step> {
+  match attempt {
+    :wrong | :wrong_number => [:wrong(Attempt { said: attempt.typed, is_part: false })]
+    :wrong_start => [:wrong(Attempt { said: attempt.typed, is_part: true })]
+    :start => [:started]
+    :whole => [:right]
+    :unclear => [:unclear]
+    :omitted => [:omitted]
+    :repeated => [:repeated]
+    :told => [:told]
+    :prompted => [:prompted, :unclear]
+    :corrected => [:unclear, :right]
+  }
+}
+
+table Extra  | mark: Str         | said: Str    | word_count: Size | is_corrected: Bool {
+  word       | "[+so]"           | "so"         | 1                | false
+  phrase     | "[+ 2,000 more ]" | "2,000 more" | 2                | false
+  taken_back | "[+so, SC]"       | "so"         | 1                | true
+}
+
+table Fate      | mark: Str {
+  read          | ""
+  skipped       | "[SKIP]"
+  skipped_above | "[SKIP]\n"
+  went_back     | "[SKIP, SC]"
+  sent_back     | "[SKIP, P]\r\n"
+}
+
+data Place {
+  first: Letters,
+  rest: List<(Joint, Letters)>,
+  punctuation: Punctuation,
+  tries: List<Try>,
+  is_marked_first: Bool,  // The attempts come before the punctuation.
+  extras: List<Extra>,
+  asks_to_stop: Bool,
+}
+
+data Line { fate: Fate, opening: Extra?, places: List<Place>, gap: Gap, ending: Ending }
+  where places.size > 0
+
+fn Place.word(self) -> Text {
+  @first.text + @rest.map(((joint, letters)) => joint.text + letters.text).join("")
+}
+
+fn Place.printed(self) -> Text { "{@punctuation.before}{@word()}{@punctuation.after}" }
+
+fn Place.marked(self) -> Text {
+  if @tries.is_empty() { return @printed() }
+  typed = @tries.map(attempt => attempt.typed).join(", ")
+  mark = "[{typed.replace("<", @first.text).replace("=", @word())}]"
+  if @is_marked_first {
+    "{@punctuation.before}{@word()}{mark}{@punctuation.after}"
+  } else {
+    @printed() + mark
+  }
+}
+
+// Types a file, and notes what each word and mark was meant to say.
+type Teacher { file: Text = "", meant: List<Event> = [], line: Int = 1 }
+
+fn Teacher.insert(edit self, extra: Extra) {
+  @file += extra.mark
+  @meant.push(:insertion(Insertion {
+    line: @line,
+    said: extra.said,
+    word_count: extra.word_count,
+    is_corrected: extra.is_corrected,
+  }))
+}
+
+fn Teacher.stop_if_asked(edit self, place: Place) {
+  if not place.asks_to_stop or @meant.has(:stop) { return }
+  @file += "[STOP]"
+  @meant.push(:stop)
+}
+
+fn Teacher.mark_words(edit self, line: Line) {
+  if line.opening is some(extra) { @insert(extra) }
+  for at, place in line.places {
+    if at > 0 { @file += line.gap.text }
+    @file += place.marked()
+    @meant.push(:word(Word {
+      line: @line,
+      printed: place.word(),
+      steps: place.tries.flat_map(steps_of),
+      name: if place.word() is "Ben" | "Ben's" | "Ben’s" { "ben" } else { none },
+    }))
+
+    for extra in place.extras { @insert(extra) }
+    @stop_if_asked(place)
+  }
+}
+
+fn Teacher.mark_line(edit self, line: Line) {
+  @file += line.fate.mark
+  if line.fate is :skipped | :skipped_above {
+    printed = line.places.map(place => place.printed()).join(line.gap.text)
+    @file += printed
+    @meant.push(:skipped_line(SkippedLine { line: @line, printed, word_count: line.places.size }))
+    @stop_if_asked(line.places[line.places.size - 1])
+  } else {
+    if line.fate != :read {
+      @meant.push(:late_line(LateLine { line: @line, was_prompted: line.fate == :sent_back }))
+    }
+
+    @mark_words(line)
+  }
+
+  @file += line.ending.text
+  @line += line.ending.lines
+}
+
+test "a file is read as just what the teacher meant" (lines: List<Line>) {
+  var teacher = Teacher {}
+  for line in lines { teacher.mark_line(line) }
+  last_word: Event = :word(Word { line: teacher.line, printed: "Ben", name: "ben" })
+  expect reading.parse("[names: Ben]\n{teacher.file}Ben").events == teacher.meant + [last_word]
+}
+
+fn escaped(passage: Str) -> Text { passage.replace("[", "[[").replace("]", "]]") }
+
+fn check_each_word(passage: Str) {
+  unmarked = reading.parse(escaped(passage)).events
+  for at, span in words.find(passage) {
+    (before, after) = (escaped(passage[..span.end]), escaped(passage[span.end..]))
+
+    var told = copy unmarked
+    :word(word) = edit told[at] else panic("an unmarked passage has only words")
+    word.steps = [:unclear, :told]
+    expect reading.parse("{before}[?, T]{after}").events == told
+
+    var stopped = copy unmarked
+    stopped.insert(at + 1, :stop)
+    expect reading.parse("{before}[STOP]{after}").events == stopped
+  }
+}
+
+test "a mark after any word of any text changes that word alone" (passage: Text) {
+  check_each_word(passage)
+}
+
+test "a printed word may look like a mark" {
+  check_each_word("T SC, R P STOP [SKIP] +so names: I—x--y\r\n½ 猫 ʼ \u{301}")
+}
