@@ -184,6 +184,8 @@ fn split_at_commas(mark: Str) -> List<Str> {
 
 // Reads a mark such as "house, h-, SC" on the word `printed`.
 pub fn parse(mark: Str, printed: Str) -> List<Step> {
+  claim if succeeds { result.size > 0 }
+
   var steps = List<Step>(), has_corrected = false
   for part in split_at_commas(mark) {
     match part.trim() {

@@ -40,12 +40,16 @@ pub fn separate(file: [u8]) -> Separated {
     unmarked(file, true) is some(passage) and result.passage == passage
   }
 
+  claim if succeeds { result.marks.size == mark_count(file) }
+
   var passage = List<u8>(), marks = List<Mark>(), offset: Size = 0
   while offset < file.size {
     invariant match unmarked(file[offset..], passage.is_empty() or passage.last() == '\n') {
       some(left) => unmarked(file, true) == passage + left
       none => unmarked(file, true) is none
     }
+
+    invariant marks.size + mark_count(file[offset..]) == mark_count(file)
 
     rest = file[offset..]
     byte = rest[0]

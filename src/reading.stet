@@ -31,6 +31,11 @@ pub type Detail = child | book | date | names
 
 pub data Reading { passage: Text, details: Map<Detail, Text>, events: List<Event> }
 
+// Every event comes from one mark, except for a word that has no steps.
+pub spec fn is_from_mark(event: Event) -> Bool {
+  not (event is :word(word) and word.steps.is_empty())
+}
+
 // Goes through a passage's words and marks together. The words are found with the marks taken out,
 // so no mark can change what they are.
 type Parser {
@@ -48,6 +53,15 @@ type Parser {
   // Where the latest line that was never read ends.
   unread_until: Size? = none,
 }
+  // The open word is the latest one in the passage, and has no steps that a mark would overwrite.
+  claim if @open_word is some(at) {
+    @events.get(at) is some(:word(word))
+      and word.steps.is_empty()
+      and @spans.get(@words_passed - 1) is some(span)
+      and @passage.slice(span.start, span.end) == word.printed
+  }
+
+spec fn Parser.marks_taken(self) -> Int { @events.count(is_from_mark) + @details.size }
 
 // Sam and Sam's are the same name.
 fn name_in(word: Str) -> Text { words.spelling(word).trim_suffix("'s") }
@@ -60,11 +74,15 @@ fn Parser.listed_name(self, printed: Str) -> Text? {
 }
 
 fn Parser.pass_words_before(edit self, place: Size) {
+  claim @marks_taken() == (old self).marks_taken()
+  claim if @spans.get(@words_passed) is some(next) { place <= next.start }
+
   while @spans.get(@words_passed) is some(span) and span.start < place {
     printed = @passage[span.start..span.end]
     line = @lines.line_at(span.start)
+    name = @listed_name(printed)
     @open_word = @events.size
-    @events.push(:word(Word { line, printed, name: @listed_name(printed) }))
+    @events.push(:word(Word { line, printed, name }))
     @words_passed += 1
   }
 }
@@ -87,6 +105,21 @@ fn Parser.check_place(self, mark: Mark) {
 }
 
 fn Parser.add_attempts(edit self, mark: Mark) {
+  proved require if @spans.get(@words_passed - 1) is some(latest) { latest.end <= mark.place }
+  proved require if @spans.get(@words_passed) is some(next) { mark.place <= next.start }
+  claim if succeeds { @marks_taken() == (old self).marks_taken() + 1 }
+
+  // The steps go to the word that the mark comes after, and no other event changes.
+  claim if succeeds {
+    old @open_word is some(at)
+      and @events.get(at) is some(:word(word))
+      and attempts.parse(mark.text, word.printed) returns word.steps
+      and (old @spans).get(old @words_passed - 1) is some(span)
+      and (old @passage).slice(span.start, span.end) == word.printed
+      and @events[..at] == (old @events)[..at]
+      and @events[at + 1..] == (old @events)[at + 1..]
+  }
+
   follows_word = @latest_word() is some(word)
     and not @passage[word.end..mark.place].char_list().any(c => c.is_space())
     and @spans.get(@words_passed)?.start != mark.place
@@ -139,6 +172,7 @@ fn Parser.add_skip(edit self, mark: Mark, code: Str?) {
       }))
 
       @words_passed += word_count
+      @open_word = none
       @unread_until = end
     }
     some("SC") => @events.push(:late_line(LateLine { line, was_prompted: false }))
@@ -183,6 +217,9 @@ fn Parser.add_detail(edit self, label: Str, value: Str) {
 }
 
 fn Parser.add_mark(edit self, mark: Mark) {
+  claim if succeeds { @marks_taken() == (old self).marks_taken() + 1 }
+  claim if succeeds and mark.text.trim() == "STOP" { @events.last() is some(:stop) }
+
   @pass_words_before(mark.place)
   text = mark.text.trim()
   if @unread_until is some(end) and mark.place <= end {
@@ -207,10 +244,21 @@ fn Parser.add_mark(edit self, mark: Mark) {
 }
 
 pub fn parse(file: Str) -> Reading {
+  claim if succeeds {
+    markup.unmarked(file, true) is some(printed) and result.passage.bytes == printed
+  }
+
+  // No mark is dropped, overwritten or taken twice.
+  claim if succeeds {
+    result.events.count(is_from_mark) + result.details.size == markup.mark_count(file)
+  }
+
   separated = markup.separate(file)
   passage = separated.passage.utf8() else panic("only whole characters are taken out")
   var parser = Parser { passage, lines: scan.LineIndex.new(passage), spans: words.find(passage) }
-  for mark in separated.marks {
+  for at, mark in separated.marks {
+    invariant parser.marks_taken() == at
+
     parser.add_mark(mark) catch refusal {
       fail Mistake { offset: mark.offset, message: refusal.message }
     }

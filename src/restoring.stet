@@ -72,6 +72,15 @@ pub spec fn unmarked(file: [u8], is_at_line_start: Bool) -> [u8]? {
   unmarked(after[if is_at_line_start { ending_size(after) } else { 0 }..], is_at_line_start)
 }
 
+// How many marks a file has, if its brackets match.
+pub spec fn mark_count(file: [u8]) -> Int {
+  byte = file.first() else return 0
+  if byte is not '[' | ']' { return mark_count(file[1..]) }
+  if file.get(1) == byte { return mark_count(file[2..]) }
+  end = mark_end(file) else return 0
+  1 + mark_count(file[end + 1..])
+}
+
 proof fn rest_is_restored(pieces: [Piece], is_at_line_start: Bool) {
   require is_well_marked(pieces, is_at_line_start)
   claim unmarked(typed_file(pieces), is_at_line_start) == printed_passage(pieces)
