@@ -97,3 +97,21 @@ fn main() -> u8 {
 
   0
 }
+
+// Rule 3, of all that's printed about a reading.
+pub proof fn no_report_depends_on_what_follows_the_stop(
+  a: Reading,
+  b: Reading,
+  stop: Size,
+  used: Rules,
+) {
+  require stop < a.events.size,
+    stop < b.events.size,
+    a.events[stop] is :stop,
+    b.events[stop] is :stop
+  require a.events[..stop] == b.events[..stop], identical(a.details, b.details)
+  claim report.write(a, used) == report.write(b, used)
+  claim parents.write(a, used) == parents.write(b, used)
+
+  scoring.nothing_after_the_stop_counts(a.events, b.events, stop, used)
+}

@@ -36,6 +36,14 @@ pub spec fn is_from_mark(event: Event) -> Bool {
   not (event is :word(word) and word.steps.is_empty())
 }
 
+pub spec fn printed_words(event: Event) -> Int {
+  match event {
+    :word(_) => 1
+    :skipped_line(line) => line.word_count
+    :insertion(_) | :late_line(_) | :stop => 0
+  }
+}
+
 // Goes through a passage's words and marks together. The words are found with the marks taken out,
 // so no mark can change what they are.
 type Parser {
@@ -53,6 +61,8 @@ type Parser {
   // Where the latest line that was never read ends.
   unread_until: Size? = none,
 }
+  claim @events.sum(printed_words) == @words_passed <= @spans.size
+
   // The open word is the latest one in the passage, and has no steps that a mark would overwrite.
   claim if @open_word is some(at) {
     @events.get(at) is some(:word(word))
@@ -246,6 +256,11 @@ fn Parser.add_mark(edit self, mark: Mark) {
 pub fn parse(file: Str) -> Reading {
   claim if succeeds {
     markup.unmarked(file, true) is some(printed) and result.passage.bytes == printed
+  }
+
+  // No word of the passage is lost or counted twice, whatever its marks.
+  claim if succeeds {
+    result.events.sum(printed_words) == words.find(result.passage).size
   }
 
   // No mark is dropped, overwritten or taken twice.

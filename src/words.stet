@@ -39,6 +39,8 @@ fn joins(before: Char, middle: Char, after: Char) -> Bool {
 }
 
 pub fn find(text: Str) -> List<Span> {
+  claim every span in result { span.start < text.size }
+
   var spans = List<Span>(), before = ' '
   for (start, c) in unicode.char_indices(text) {
     end = start + c.utf8_size()
