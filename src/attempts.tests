@@ -11,6 +11,8 @@ test "a word that's put right unaided is self-corrected" {
     == :self_corrected
 }
 
+expect on_horse("h-, SC") == :self_corrected
+
 test "the last attempt stands" {
   expect on_horse(each("horse, house", "house, SC, hose")) == :misread
   expect on_horse("house, SC, hose, SC") == :self_corrected

@@ -24,6 +24,8 @@ expect shown_by("bed", "be") == [:left_out("d")]
 test "a guess that's nothing like the word shows no confusion" {
   expect shown_by("horse", each("pony", "pon-", "a", "the big one")) == []
   expect shown_by("the", "a") == []
+  expect shown_by("planet", "at") == []
+  expect shown_by("at", "planet") == []
 }
 
 test "any attempt that's accepted can be compared with any word" (printed: Text, said: Text) {

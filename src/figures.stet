@@ -41,6 +41,9 @@ pub fn percent(accuracy: Accuracy) -> Text { "{accuracy / 10}.{accuracy % 10}%" 
 
 // Returns the nearest N for which `part` is one in every N of `whole`.
 pub fn one_in(part: Int, whole: Int) -> Int? {
+  claim (result is not none) == (0 < part <= whole)
+  claim if result is some(n) { 2 * (n * part - whole).abs() <= part }
+
   if 0 < part <= whole { (whole + part / 2) / part } else { none }
 }
 

@@ -11,6 +11,13 @@ test "passage prints the passage, from a file or standard input" with scenarios 
   })
 }
 
+test "passage gives back any text, whatever is marked above it" (passage: Text) with scenarios {
+  with_tool(() => {
+    input = "[child: Al]\n" + passage.replace("[", "[[").replace("]", "]]")
+    expect run_command("passage -", input: input) == CommandResult { stdout: passage }
+  })
+}
+
 test "a mistake is reported with its line and column" with scenarios {
   with_tool(() => {
     write_file("in", "One.\nCafé[caff")

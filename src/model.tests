@@ -112,33 +112,57 @@ fn printed(session: Session) -> Text {
   text.replace("[[", "[").replace("]]", "]") + last_line
 }
 
-data Counts { words: Int = 0, errors: Int = 0, corrections: Int = 0 }
+data Counts {
+  words: Int = 0,
+  errors: Int = 0,
+  corrections: Int = 0,
+  troubles: Int = 0,  // All else that went wrong, whether or not it cost anything.
+  let_off: Int = 0,   // The troubles that cost nothing.
+}
+
+fn Counts.charge(edit self, errors: Int) {
+  @errors += errors
+  @troubles += 1
+  if errors == 0 { @let_off += 1 }
+}
+
+fn Counts.charge_if(edit self, is_charged: Bool, errors: Int = 1) {
+  @charge(if is_charged { errors } else { 0 })
+}
 
 fn model(session: Session, rules: Rules) -> Counts {
   var counts = Counts {}, names_missed = List<Text>()
   for line in session.read + as_lines(session.before_stop) {
     if line.fate == :skipped {
       if rules.skipped_lines != :not_scored { counts.words += line.places.size }
-      if rules.skipped_lines == :each_word { counts.errors += line.places.size }
-      if rules.skipped_lines == :one_error { counts.errors += 1 }
+      if rules.skipped_lines == :each_word {
+        counts.charge(line.places.size)
+      } else {
+        counts.charge_if(rules.skipped_lines == :one_error)
+      }
+
       continue
     }
 
     if line.fate == :went_back { counts.corrections += 1 }
-    if line.fate == :sent_back and rules.prompts == :error and rules.skipped_lines != :not_scored {
-      counts.errors += 1
+    if line.fate == :sent_back {
+      counts.charge_if(rules.prompts == :error and rules.skipped_lines != :not_scored)
     }
 
     for place in line.places {
       counts.words += 1
       counts.corrections += place.extra.corrections
-      if rules.insertions == :error { counts.errors += place.extra.words }
+      if place.extra.words > 0 {
+        counts.charge_if(rules.insertions == :error, place.extra.words)
+      }
+
       outcome = place.marking.result
       if outcome == :corrected { counts.corrections += 1 }
-      if outcome == :repeated and rules.repeats == :error { counts.errors += 1 }
+      if outcome == :repeated { counts.charge_if(rules.repeats == :error) }
+      if outcome == :prompted and rules.prompts == :no_error { counts.charge(0) }
       if outcome == :missed or (outcome == :prompted and rules.prompts == :error) {
         is_again = place.printed.name != "" and names_missed.has(place.printed.name)
-        if not is_again or rules.repeated_names == :every_time { counts.errors += 1 }
+        counts.charge_if(not is_again or rules.repeated_names == :every_time)
         names_missed.push(place.printed.name)
       }
     }
@@ -212,7 +236,7 @@ test "the reports show the model's figures" (session: Session, rules: Rules) {
 // Reads a point as a parent would. It's worth what it says it counts as, or else one mistake for
 // each time that the thing happened.
 fn mistakes_in(point: Str) -> Int {
-  claimed = point.cut_text("counts as ").1 else point.cut('(').0
+  claimed = point.cut_text("which counts as ").1 else point.cut('(').0
   for word in claimed.words() {
     bare = word.replace(",", "").trim_suffix(".")
     if bare == "once" { return 1 }
@@ -223,11 +247,28 @@ fn mistakes_in(point: Str) -> Int {
   panic("no number in {point}")
 }
 
-test "the mistakes listed for parents add up to their total" (session: Session, rules: Rules) {
-  account = parents.write(reading.parse(file_of(session)), rules)
-  listed = (account.cut_text("The mistakes that we counted").1 else "").cut_text("\n\n").0
+fn total_under(heading: Str, account: Str) -> Int {
+  listed = (account.cut_text(heading).1 else "").cut_text("\n\n").0
   points = listed.replace("\n  ", " ").lines().filter(line => line.starts_with("- "))
-  expect points.sum(point => mistakes_in(point)) == model(session, rules).errors
+  points.sum(point => mistakes_in(point))
+}
+
+test "each list for parents adds up to its total" (session: Session, rules: Rules) {
+  account = parents.write(reading.parse(file_of(session)), rules)
+  counts = model(session, rules)
+  expect total_under("The mistakes that we counted", account) == counts.errors
+  expect total_under("What we didn't count as a mistake", account) == counts.let_off
+  expect total_under("What went well", account) == counts.corrections
+}
+
+test "the teacher's table has a row for all that went wrong" (session: Session, rules: Rules) {
+  shown = report.write(reading.parse(file_of(session)), rules)
+  rows = (shown.cut_text("Heard\n").1 else "").cut_text("\n\n").0.lines()
+  errors = rows.map(row => row.words().get(1)?.to_int() else panic("no errors in {row}"))
+  counts = model(session, rules)
+  expect rows.size == counts.corrections + counts.troubles
+  expect rows.count(row => row.contains("self-corrected")) == counts.corrections
+  expect errors.sum() == counts.errors
 }
 
 test "every kind of word costs the same for the same mark" {

@@ -22,3 +22,15 @@ test "a point says so when it counts as more or less than one mistake each" {
       + "- Al added to the text twice (such as an extra \"on up\"). - Al skipped 1 line."
   )
 }
+
+test "parents are shown the three commonest patterns, with two examples of each" {
+  file = "cap[clap] fat[flat] was[saw] on[no] from[form] "
+    + "asked[ask] jumped[jump] looked[look] big[dig] bad[dad] bog[dog] bay[day]"
+  expect account(file).ends_with(
+    "When you read together "
+      + `- Watch for mixing up "b" and "d". This came up 4 times, as in "dig" for "big" and `
+      + `"dad" for "bad". - Watch for reading letters in the wrong order. This came up 3 times, `
+      + `as in "saw" for "was" and "no" for "on". - Watch for the ending "ed". This came up `
+      + `3 times, as in "ask" for "asked" and "jump" for "jumped".`
+  )
+}

@@ -16,6 +16,11 @@ test "a confusion has to come up at two places" {
   expect patterns_in("big[dig] dog[bog, SC]") == `2 mixing up "b" and "d": big/dig dog/bog`
 }
 
+test "a wrong attempt counts however the word turned out" {
+  ending = each("T", "P, dog", "SC", "-", "R")
+  expect patterns_in("big[dig] dog[bog, {ending}]") == `2 mixing up "b" and "d": big/dig dog/bog`
+}
+
 test "the commonest pattern comes first, and an example is shown once" {
   expect patterns_in("asked[ask] jumped[jumps] Was[Saw] was[saw] on[no]")
     == `3 reading letters in the wrong order: Was/Saw on/no; 2 the ending "ed": asked/ask jumped/jumps`
