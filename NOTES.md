@@ -7,6 +7,8 @@
   child's last attempt stands, so it's one error and no self-correction.
 - **Which words are names?** Only those that the teacher lists. A capital letter doesn't tell "Sam"
   from "Then", and a wrong guess would change the score without anyone noticing.
+- **Is "seven" the word 7, and "mister" the word Mr.?** Not here, since attempts are compared by
+  spelling. So `7[six, seven]` costs an error, and the teacher has to write `7[six, SC]`.
 
 ## Rules that must always hold
 1. Taking the marks out gives me back the printed passage, exactly.
@@ -30,9 +32,11 @@
 - A code that's run together with something else, as in `[SC.]`, `[R2]` or `[h-T]`, is refused.
   Before a hyphen, as in `[T-]`, the same letters are a sound.
 - `[SC]` with no slip written before it is still a self-correction.
-- Help that comes after the child has put a word right doesn't undo the self-correction.
+- Help that comes after the child has a word right for good costs nothing, and doesn't undo a
+  self-correction.
 - A name matches only where it's printed with a capital, with or without 's. Each word of a listed
-  name is a name of its own, and a name that's nowhere in the passage is refused.
+  name is a name of its own, and a name that's nowhere in the passage is refused, as is a list with
+  no name in it.
 - A name that's self-corrected, repeated or in a skipped line doesn't use up its one error.
 - A skipped line's words are among the words scored, unless skipped lines are "not scored". Then
   being sent back to a line costs nothing either. Otherwise that costs what a prompt does.
