@@ -15,6 +15,7 @@ test "a correction that's typed just as the word is printed is no error" {
   expect totals("{printed}[um, {printed}]") == (1, 0, 1)
 }
 
+expect totals("7[six, seven] Mr.[missus, mister]") == (2, 0, 2)
 expect totals("At[+9:30] 9:30[9:15] we[+1,000, SC] had[+2,000] 1,000[100,SC]") == (5, 3, 2)
 
 test "insertions, repeats and prompts cost what the rules say" {
