@@ -1,0 +1,71 @@
+// A word that's said rightly is never charged for, whichever way the teacher writes it down.
+import ./attempts { Refusal, Verdict }
+
+fn on_word(printed: Str, mark: Str) -> Verdict { attempts.verdict(attempts.parse(mark, printed)) }
+
+// Counts aloud from 0 to 99.
+fn counting() -> List<Text> {
+  digits = "one two three four five six seven eight nine".words().list()
+  teens = "ten eleven twelve thirteen fourteen fifteen sixteen seventeen eighteen nineteen"
+  var said: List<Text> = ["zero"]
+  for word in digits + teens.words().list() { said.push(word) }
+  for ten in "twenty thirty forty fifty sixty seventy eighty ninety".words() {
+    said.push(ten)
+    for digit in digits { said.push("{ten}-{digit}") }
+  }
+
+  said
+}
+
+test "a number under 100 is the same in figures and in words" {
+  number = each(0..100)
+  in_words = counting()[number]
+  expect on_word("{number}", "?, {in_words}") == :self_corrected
+  expect on_word("{number}", "{in_words[..2]}-, {in_words.replace("-", " ")}") == :right
+  expect on_word(in_words, "?, {number}") == :self_corrected
+}
+
+test "another number is still a mistake" {
+  number = each(0..100)
+  for other, in_words in counting() {
+    if other == number { continue }
+    expect on_word("{number}", "{other}") == :misread
+    expect on_word(in_words, "{number}") == :misread
+  }
+
+  expect on_word("{number}", counting()[(number + 11) % 100]) == :misread
+}
+
+test "a title is the same in short and in full" {
+  pairs = [("Mr", "mister"), ("Mrs", "missus"), ("Dr", "doctor")]
+  (short, _) = each(pairs)
+  (meant, full) = each(pairs)
+  expected: Verdict = if short == meant { :self_corrected } else { :misread }
+  expect on_word(short, "?, {full}") == expected
+  expect on_word(full, "?, {short}.") == expected
+}
+
+test "any other number in words is refused, if an error would rest on it" {
+  (figures, in_words) = each(
+    ("100", "a hundred"),
+    ("1,000", "Thousand"),
+    ("1999", "nineteen ninety-nine"),
+    ("1960s", "sixties"),
+    ("9:30", "half past nine"),
+    ("2.5", "two point five"),
+    ("3rd", "third"),
+    ("4th", "fourth"),
+    ("20th", "twentieth"),
+    ("5kg", "five kilos"),
+  )
+  expect attempts.parse(
+    each("*", "?, *", "?, *, R").replace("*", in_words),
+    figures,
+  ) fails Refusal { .. }
+  expect on_word(figures, "{in_words}, SC") == :self_corrected
+  expect on_word(figures, "{in_words}, T") == :told
+  expect on_word(figures, each("tent", "6")) == :misread
+}
+
+expect attempts.parse("?, 3rd", "third") fails Refusal { .. }
+expect attempts.parse("seven pounds", "7") fails Refusal { .. }
