@@ -7,8 +7,10 @@
   child's last attempt stands, so it's one error and no self-correction.
 - **Which words are names?** Only those that the teacher lists. A capital letter doesn't tell "Sam"
   from "Then", and a wrong guess would change the score without anyone noticing.
-- **Is "seven" the word 7, and "mister" the word Mr.?** Not here, since attempts are compared by
-  spelling. So `7[six, seven]` costs an error, and the teacher has to write `7[six, SC]`.
+- **Should a right attempt count if it's spelled another way?** Only for whole numbers under 100,
+  Mr, Mrs and Dr. `St.[um, street]`, `café[caff, cafe]` and `can't[can, cant]` each cost an error,
+  since the same differences can be real slips, as in `we're[were]`. Refusing such marks would be
+  safer, but would leave only `?` for those slips.
 
 ## Rules that must always hold
 1. Taking the marks out gives me back the printed passage, exactly.
@@ -27,6 +29,8 @@
   or apostrophe at either end. Accents count, and so do apostrophes inside the word.
 - In a mark too, a comma or a colon between digits is part of a number, and 1000 is the same as
   1,000. `12[21,12]` is refused, since it could be one attempt or two.
+- Words can't be compared with figures such as 100, 3rd or 9:30. So `100[a hundred]` and
+  `third[3rd]` are refused, unless another attempt follows or the word was told.
 - An attempt that ends in a hyphen, or has hyphens where the word has none, is sounding out. It's a
   slip only if it isn't how the word starts. A word that's never said whole is misread.
 - A code that's run together with something else, as in `[SC.]`, `[R2]` or `[h-T]`, is refused.

@@ -1,5 +1,6 @@
 // What happened at one word, and the verdict on it.
 import unicode
+import ./spoken
 import ./words
 
 // Something that the child said. A part is the start of a word, or a word sounded out.
@@ -146,14 +147,23 @@ fn is_sounding_out(said: Str, printed: Str) -> Bool {
     or (sounds.any(words.is_hyphen) and not printed.char_list().any(words.is_hyphen))
 }
 
-fn parse_attempt(said: Str, printed: Str) -> Step {
-  check_speech(said)
+// Returns none if the attempt is wrong.
+fn compare_spellings(said: Str, printed: Str) -> Step? {
   letters = words.spelling(said)
   target = words.spelling(printed)
-  is_part = is_sounding_out(said, printed)
-  if is_part and target.starts_with(letters) { return :started }
-  if letters == target { return :right }
-  if said.words().any(word => words.spelling(word) == target) {
+  if is_sounding_out(said, printed) and target.starts_with(letters) { return :started }
+  if letters == target { :right } else { none }
+}
+
+fn parse_attempt(said: Str, printed: Str) -> Step {
+  check_speech(said)
+  aloud = spoken.aloud(printed)
+  good = compare_spellings(said, printed) else compare_spellings(spoken.aloud(said), aloud)
+  if good is some(step) { return step }
+
+  target = words.spelling(printed)
+  targets = [target, words.spelling(aloud)]
+  if said.words().any(word => targets.has(words.spelling(word))) {
     fail Refusal {
       message: "\"{said}\" includes the word itself; "
         + "put commas between attempts, or use [+word]",
@@ -168,7 +178,19 @@ fn parse_attempt(said: Str, printed: Str) -> Step {
     }
   }
 
-  :wrong(Attempt { said, is_part })
+  :wrong(Attempt { said, is_part: is_sounding_out(said, printed) })
+}
+
+// On 1999, "nineteen ninety-nine" may be right. That only matters if the child ended on it unaided.
+fn check_last_attempt(steps: [Step], printed: Str) {
+  if not steps.has(:told)
+      and steps.last_where(step => step is not :repeated | :started) is some(:wrong(attempt))
+      and spoken.may_be_same_number(attempt.said, printed) {
+    fail Refusal {
+      message: "can't tell if \"{attempt.said}\" is \"{printed}\"; "
+        + "write numbers the way that the passage does, or ? for a wrong one",
+    }
+  }
 }
 
 fn split_at_commas(mark: Str) -> List<Str> {
@@ -209,5 +231,6 @@ pub fn parse(mark: Str, printed: Str) -> List<Step> {
     fail Refusal { message: "after P, write what the child said next, or - or T" }
   }
 
+  check_last_attempt(steps, printed)
   steps
 }
