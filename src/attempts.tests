@@ -88,3 +88,5 @@ test "a comma between digits is part of a number, unless that would be a guess" 
   expect parse(each("100,1,000", "100,1000"), each("1,000", "1000")) fails Refusal { .. }
   expect parse(each("9:", "a:b"), "9") fails Refusal { .. }
 }
+
+expect parse(each("house, S.C.", "Rx2"), "horse") fails Refusal { .. }
