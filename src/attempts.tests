@@ -75,8 +75,24 @@ test "a code that's run together with something else isn't taken for speech" {
 
 expect parse(each("house, sc.", "house, sC", "r."), "horse") fails Refusal { .. }
 
+test "SC isn't taken for speech, whatever its capitals and full stops" {
+  code = each("S", "s") + each("", ".", ". ") + each("C", "c") + each("", ".")
+  mark = each("*", "house, *", "house.*", "house-*", "house *").replace("*", code)
+  expect (on_horse(mark) catch _ { return }) == :self_corrected
+}
+
+expect parse("house, S-C", "horse") fails Refusal { .. }
+
+test "a code with a count isn't taken for speech" {
+  count = each("*2", "*x2", "* x2", "*X12", "2x*", "*-2", "*.2", "*2.")
+  expect parse(count.replace("*", each("R", "r", "T", "P", "SC", "sc")), "horse") fails Refusal {
+    ..,
+  }
+}
+
 test "speech that only looks like a code is accepted" {
   expect on_horse(each("T-", "SC-", "T-shirt", "Tom", "p.m.", "2p", "stop.")) == :misread
+  expect on_horse(each("s-c-", "s-c", "c-a-r", "Rex", "disc", "x", "2x")) == :misread
 }
 
 test "a comma between digits is part of a number, unless that would be a guess" {
