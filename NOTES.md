@@ -33,8 +33,8 @@
   `third[3rd]` are refused, unless another attempt follows or the word was told.
 - An attempt that ends in a hyphen, or has hyphens where the word has none, is sounding out. It's a
   slip only if it isn't how the word starts. A word that's never said whole is misread.
-- A code that's run together with something else, as in `[SC.]`, `[R2]` or `[h-T]`, is refused.
-  Before a hyphen, as in `[T-]`, the same letters are a sound.
+- A code that's run together with something else, as in `[SC.]`, `[Rx2]` or `[h-T]`, is refused,
+  and so is `[s.c.]`. Before a hyphen, as in `[T-]`, the same letters are a sound.
 - `[SC]` with no slip written before it is still a self-correction.
 - Help that comes after the child has a word right for good costs nothing, and doesn't undo a
   self-correction.

@@ -113,6 +113,25 @@ fn hides_code(word: Str) -> Bool {
   })
 }
 
+// Whether an attempt ends in SC with other capitals or punctuation, as in s.c., S-C or house-sc. In
+// small letters, s-c is two sounds.
+fn ends_in_loose_sc(said: Str) -> Bool {
+  pieces = said.lower_ascii().replace(".", " ").replace("-", " ").words().map(piece => "{piece}")
+  is_split = pieces.last_items(2).join(" ") == "s c" and not said.ends_with("s-c")
+  (is_split or pieces.last() == "sc") and not said.ends_with("-")
+}
+
+const count_marks = ascii_set("0123456789x.- ")
+
+// Whether an attempt is a code with a count, as in r2 or Rx2. But 2p is two pence.
+fn is_counted_code(said: Str) -> Bool {
+  lower = said.lower_ascii()
+  is_pence = lower.trim_suffix(".").ends_with("p") and not lower.has('x')
+  lower.bytes.any(u8.is_digit)
+    and lower.trim_chars(count_marks) is "sc" | "t" | "p" | "r"
+    and not is_pence
+}
+
 fn can_be_said(c: Char) -> Bool {
   words.is_word_char(c) or words.is_hyphen(c) or c is ' ' | '\'' | '’' | '.'
 }
@@ -137,6 +156,12 @@ pub fn check_speech(said: Str) {
         message: "\"{said}\" isn't a code here; "
           + "put commas between steps, and speech in small letters",
       }
+    }
+  }
+
+  if ends_in_loose_sc(said) or is_counted_code(said) {
+    fail Refusal {
+      message: "\"{said}\" looks like a code; write SC, T, P or R alone, between commas",
     }
   }
 }
