@@ -106,3 +106,5 @@ test "a comma between digits is part of a number, unless that would be a guess" 
 }
 
 expect parse(each("house, S.C.", "Rx2"), "horse") fails Refusal { .. }
+
+expect parse(each("h-h-horse", "house...horse"), "horse") fails Refusal { .. }
