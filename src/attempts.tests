@@ -108,3 +108,19 @@ test "a comma between digits is part of a number, unless that would be a guess" 
 expect parse(each("house, S.C.", "Rx2"), "horse") fails Refusal { .. }
 
 expect parse(each("h-h-horse", "house...horse"), "horse") fails Refusal { .. }
+
+test "a mark that ends on the word itself is refused, or costs nothing" {
+  word = each("horse", "I", "don't", "well-fed", "café", "a.m", "1,000")
+  joint = each(" ", ",", ", ", "-", "--", "\u{2011}", ".", "...", "- ", ". ")
+  mark = "{each("zoo", "z-zoo", word.first_chars(1))}{joint}{word}{each("", ".")}"
+  steps = parse(mark, word) catch _ { return }
+
+  // This is another number.
+  if mark.starts_with("1.1") { return }
+  expect verdict(steps) is :right | :self_corrected
+}
+
+test "a longer word that ends in the word is still a misreading" {
+  (printed, said) = each(("at", "cat"), ("5", "1.5"), ("30", "9:30"), ("cat", "cat-s"))
+  expect verdict(parse(said, printed)) == :misread
+}
