@@ -33,6 +33,8 @@
   `third[3rd]` are refused, unless another attempt follows or the word was told.
 - An attempt that ends in a hyphen, or has hyphens where the word has none, is sounding out. It's a
   slip only if it isn't how the word starts. A word that's never said whole is misread.
+- An attempt that holds the word itself after a space, a hyphen or a dot is refused, as in
+  `horse[h-h-horse]`. It may have been a stammer, a self-correction or an insertion.
 - A code that's run together with something else, as in `[SC.]`, `[Rx2]` or `[h-T]`, is refused,
   and so is `[s.c.]`. Before a hyphen, as in `[T-]`, the same letters are a sound.
 - `[SC]` with no slip written before it is still a self-correction.

@@ -180,6 +180,16 @@ fn compare_spellings(said: Str, printed: Str) -> Step? {
   if letters == target { :right } else { none }
 }
 
+// Whether an attempt ends in the word after a break, as h-h-horse does. The point of 1.5 is no
+// break.
+fn leads_up_to(said: Str, target: Str) -> Bool {
+  words.spelling(said).ends_with(target) and unicode.char_indices(said).any(((at, c)) => {
+    is_break =
+      c == ' ' or words.is_hyphen(c) or (c == '.' and not words.is_between_digits(said, at))
+    is_break and words.spelling(said[at..]) == target
+  })
+}
+
 fn parse_attempt(said: Str, printed: Str) -> Step {
   check_speech(said)
   aloud = spoken.aloud(printed)
@@ -188,7 +198,8 @@ fn parse_attempt(said: Str, printed: Str) -> Step {
 
   target = words.spelling(printed)
   targets = [target, words.spelling(aloud)]
-  if said.words().any(word => targets.has(words.spelling(word))) {
+  if said.words().any(word => targets.has(words.spelling(word)))
+      or targets.any(spelled => leads_up_to(said, spelled)) {
     fail Refusal {
       message: "\"{said}\" includes the word itself; "
         + "put commas between attempts, or use [+word]",

@@ -15,11 +15,15 @@ fn is_apostrophe(c: Char) -> Bool { c is '\'' | '’' | 'ʼ' }
 // These include the soft hyphen, but no dash.
 pub fn is_hyphen(c: Char) -> Bool { c is '-' | '\u{2010}' | '\u{2011}' | '\u{ad}' }
 
-// Whether the byte at `at` is the comma or the colon of a number, as in 1,000 and 9:30.
-pub fn is_in_number(text: Str, at: Size) -> Bool {
-  text.bytes.slice(at - 1, at + 2) is some([before, ',' | ':', after])
+pub fn is_between_digits(text: Str, at: Size) -> Bool {
+  text.bytes.slice(at - 1, at + 2) is some([before, _, after])
     and before.is_digit()
     and after.is_digit()
+}
+
+// Whether the byte at `at` is the comma or the colon of a number, as in 1,000 and 9:30.
+pub fn is_in_number(text: Str, at: Size) -> Bool {
+  text.get(at) is some(',' | ':') and is_between_digits(text, at)
 }
 
 // Cuts a text at the first `separator` that isn't part of a number.
