@@ -124,3 +124,6 @@ test "a longer word that ends in the word is still a misreading" {
   (printed, said) = each(("at", "cat"), ("5", "1.5"), ("30", "9:30"), ("cat", "cat-s"))
   expect verdict(parse(said, printed)) == :misread
 }
+
+expect verdict(parse("w-ell-kn-own", "well-known")) == :misread
+expect verdict(parse("w-e-ll, well-known", "well-known")) == :right
