@@ -127,3 +127,21 @@ test "a longer word that ends in the word is still a misreading" {
 
 expect verdict(parse("w-ell-kn-own", "well-known")) == :misread
 expect verdict(parse("w-e-ll, well-known", "well-known")) == :right
+
+test "an attempt is sounding out exactly when it breaks the word where the print doesn't" {
+  printed = each("badfit", "bad-fit", "b\u{2011}ad-fit", "bad\u{ad}fit")
+  var said = "b", is_broken = false
+  for letter in "adfit".chars {
+    if each(false, true) {
+      said += "-"
+      is_in_print = printed.replace("\u{2011}", "-").contains("-{letter}")
+      if not is_in_print { is_broken = true }
+    }
+
+    said.push_char(letter)
+  }
+
+  expect parse(said, printed) == [if is_broken { :started } else { :right }]
+}
+
+expect parse("hor\u{ad}se", each("horse", "hor\u{ad}se")) == [:right]
