@@ -31,8 +31,8 @@
   1,000. `12[21,12]` is refused, since it could be one attempt or two.
 - Words can't be compared with figures such as 100, 3rd or 9:30. So `100[a hundred]` and
   `third[3rd]` are refused, unless another attempt follows or the word was told.
-- An attempt that ends in a hyphen, or has hyphens where the word has none, is sounding out. It's a
-  slip only if it isn't how the word starts. A word that's never said whole is misread.
+- An attempt that ends in a hyphen, or has one at a place where the word doesn't, is sounding out.
+  It's a slip only if it isn't how the word starts. A word that's never said whole is misread.
 - An attempt that holds the word itself after a space, a hyphen or a dot is refused, as in
   `horse[h-h-horse]`. It may have been a stammer, a self-correction or an insertion.
 - A code that's run together with something else, as in `[SC.]`, `[Rx2]` or `[h-T]`, is refused,

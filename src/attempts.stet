@@ -167,9 +167,8 @@ pub fn check_speech(said: Str) {
 }
 
 fn is_sounding_out(said: Str, printed: Str) -> Bool {
-  sounds = said.char_list()
-  (sounds.last() is some(last) and words.is_hyphen(last))
-    or (sounds.any(words.is_hyphen) and not printed.char_list().any(words.is_hyphen))
+  (said.char_list().last() is some(last) and words.is_hyphen(last))
+    or not words.breaks(printed).has_all(words.breaks(said))
 }
 
 // Returns none if the attempt is wrong.

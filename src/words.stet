@@ -12,8 +12,10 @@ pub fn is_word_char(c: Char) -> Bool {
 
 fn is_apostrophe(c: Char) -> Bool { c is '\'' | '’' | 'ʼ' }
 
-// These include the soft hyphen, but no dash.
-pub fn is_hyphen(c: Char) -> Bool { c is '-' | '\u{2010}' | '\u{2011}' | '\u{ad}' }
+const soft_hyphen: Char = '\u{ad}'
+
+// These include no dash.
+pub fn is_hyphen(c: Char) -> Bool { c is '-' | '\u{2010}' | '\u{2011}' or c == soft_hyphen }
 
 pub fn is_between_digits(text: Str, at: Size) -> Bool {
   text.bytes.slice(at - 1, at + 2) is some([before, _, after])
@@ -83,4 +85,15 @@ pub fn spelling(word: Str) -> Text {
   }
 
   letters.trim_chars(edge_punctuation)
+}
+
+// Returns how many letters come before each hyphen that a reader can see.
+pub fn breaks(word: Str) -> Set<Int> {
+  var found = Set<Int>(), letters = 0
+  for c in unicode.name_key(word).chars {
+    if is_word_char(c) { letters += 1 }
+    if is_hyphen(c) and c != soft_hyphen { found.add(letters) }
+  }
+
+  found
 }
