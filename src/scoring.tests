@@ -46,3 +46,6 @@ test "a line that the child went back to is scored as it was read" {
   expect totals("[SKIP, P]Go on up") == (3, 1, 0)
   expect totals("[SKIP, P]Go on up", Rules { skipped_lines: :not_scored }) == (3, 0, 0)
 }
+
+expect totals("[names: Bob the Builder]\nBob the Builder ran. The[A] dog hid. The[A] end.")
+  == (9, 2, 0)
