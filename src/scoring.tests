@@ -49,3 +49,14 @@ test "a line that the child went back to is scored as it was read" {
 
 expect totals("[names: Bob the Builder]\nBob the Builder ran. The[A] dog hid. The[A] end.")
   == (9, 2, 0)
+
+test "the little words in a list of names cost an error every time" {
+  word = each("The", "And", "Of", "A", "An", "In")
+  list = each("Sam * Rose", "* Sam, Rose", "Sam, * Rose")
+    .replace("*", each(word, word.lower_ascii()[..]))
+  passage = "Sam[T] Rose[T] Sam[T] Rose[T]."
+  expect totals("[names: {list}]\n{passage} {word}[T] {word}[T]") == (6, 4, 0)
+  expect totals("[names: {list}]\n{passage}") == (4, 2, 0)
+}
+
+expect totals("[names: Sam, An]\nSam An[T] An[T]") == (3, 1, 0)
