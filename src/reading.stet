@@ -191,16 +191,25 @@ fn Parser.add_skip(edit self, mark: Mark, code: Str?) {
   }
 }
 
+const little_words: [Str] = ["the", "and", "of", "a", "an", "in"]
+
+// Each word of a name is a name of its own, but Bob the Builder mustn't excuse every "The".
+fn parts_of_name(entry: Str) -> List<Text> {
+  parts = words.find(entry).map(span => "{entry[span.start..span.end]}")
+  if parts.size == 1 { parts } else { parts.filter(part => not little_words.has(name_in(part))) }
+}
+
 // A misspelled name would quietly lose its special treatment, so each has to be in the passage.
 fn Parser.list_names(edit self, list: Str) {
   in_passage = Set.of(@spans.map(span => name_in(@passage[span.start..span.end])))
-  for span in words.find(list) {
-    name = list[span.start..span.end]
-    if not in_passage.has(name_in(name)) {
-      fail Refusal { message: "the name \"{name}\" isn't in the passage" }
-    }
+  for entry in list.split(',') {
+    for name in parts_of_name(entry) {
+      if not in_passage.has(name_in(name)) {
+        fail Refusal { message: "the name \"{name}\" isn't in the passage" }
+      }
 
-    @names.add(name_in(name))
+      @names.add(name_in(name))
+    }
   }
 
   if @names.is_empty() { fail Refusal { message: "[names: ...] has no name in it" } }
