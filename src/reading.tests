@@ -80,3 +80,5 @@ expect mistake_in("Go\n[child: Al]\n") == "3: put [child: ...] above the passage
 expect mistake_in("[date: 1]\n[date: 2]\n") == "10: [date: ...] is given twice"
 expect mistake_in("[book: ]\n") == "0: [book: ...] is empty"
 expect mistake_in("[child: A\u{1b}]\n") == "0: [child: ...] has a control character in it"
+
+expect parse("[names: sam]\nsam[T] ran to sam[T]") fails Mistake { offset: 0, .. }
