@@ -82,3 +82,14 @@ expect mistake_in("[book: ]\n") == "0: [book: ...] is empty"
 expect mistake_in("[child: A\u{1b}]\n") == "0: [child: ...] has a control character in it"
 
 expect parse("[names: sam]\nsam[T] ran to sam[T]") fails Mistake { offset: 0, .. }
+
+test "each entry in a list of names is refused, or makes some word a name" {
+  entry = each("Sam", "sam", "van Gogh", "de la", "The A", "小明", "7", "Sam’s")
+  printed = each(entry, entry.lower_ascii()[..], entry.upper_ascii()[..])
+  reading = parse("[names: Bo, {entry}]\n{printed}\nBo") catch _ {
+    expect printed == printed.lower_ascii() or entry == "The A"
+    return
+  }
+
+  expect reading.events.any(event => event is :word(Word { line: 1, name: some(_), .. }))
+}
