@@ -42,7 +42,8 @@
   self-correction.
 - A name matches only where it's printed with a capital, with or without 's. Each word of a listed
   name is a name of its own, except for the, and, of, a, an and in, unless they're listed alone.
-- A name that's nowhere in the passage is refused, as is a list with no name in it.
+- A name that's nowhere in the passage, or never printed with a capital, is refused, as is a list
+  with no name in it. In "van Gogh", only Gogh is a name.
 - A name that's self-corrected, repeated or in a skipped line doesn't use up its one error.
 - A skipped line's words are among the words scored, unless skipped lines are "not scored". Then
   being sent back to a line costs nothing either. Otherwise that costs what a prompt does.

@@ -77,8 +77,10 @@ spec fn Parser.marks_taken(self) -> Int { @events.count(is_from_mark) + @details
 fn name_in(word: Str) -> Text { words.spelling(word).trim_suffix("'s") }
 
 // A name has a capital, so that listing Rose doesn't excuse "rose".
+fn can_be_name(printed: Str) -> Bool { printed.char_list().any(unicode.is_upper) }
+
 fn Parser.listed_name(self, printed: Str) -> Text? {
-  if @names.is_empty() or not printed.char_list().any(unicode.is_upper) { return none }
+  if @names.is_empty() or not can_be_name(printed) { return none }
   name = name_in(printed)
   if @names.has(name) { name } else { none }
 }
@@ -201,14 +203,26 @@ fn parts_of_name(entry: Str) -> List<Text> {
 
 // A misspelled name would quietly lose its special treatment, so each has to be in the passage.
 fn Parser.list_names(edit self, list: Str) {
-  in_passage = Set.of(@spans.map(span => name_in(@passage[span.start..span.end])))
+  var in_passage = Set<Text>(), with_capital = Set<Text>()
+  for span in @spans {
+    printed = @passage[span.start..span.end]
+    in_passage.add(name_in(printed))
+    if can_be_name(printed) { with_capital.add(name_in(printed)) }
+  }
+
   for entry in list.split(',') {
-    for name in parts_of_name(entry) {
+    if words.find(entry).is_empty() { continue }
+    parts = parts_of_name(entry)
+    for name in parts {
       if not in_passage.has(name_in(name)) {
         fail Refusal { message: "the name \"{name}\" isn't in the passage" }
       }
 
       @names.add(name_in(name))
+    }
+
+    if not parts.any(name => with_capital.has(name_in(name))) {
+      fail Refusal { message: "\"{entry.trim()}\" isn't printed as a name, with a capital" }
     }
   }
 
