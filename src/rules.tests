@@ -25,3 +25,5 @@ test "a rule that can't be understood is refused at its line" {
   )
   expect parse("prompts = error\n{line}\n") fails Mistake { offset: 16, .. }
 }
+
+expect parse("# Ours\rrepeats = error\r") == Rules { repeats: :error }

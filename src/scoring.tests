@@ -60,3 +60,5 @@ test "the little words in a list of names cost an error every time" {
 }
 
 expect totals("[names: Sam, An]\nSam An[T] An[T]") == (3, 1, 0)
+
+expect totals("[SKIP]One two\rthree four\rfive six") == (6, 2, 0)
