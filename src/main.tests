@@ -89,3 +89,20 @@ test "patterns adds up several readings, each as far as its own stop" with scena
     expect run_command("patterns").exit_code == 2
   })
 }
+
+test "no report or message depends on how lines are broken" with scenarios {
+  line_break = each("\r\n", "\r", "\u{b}", "\u{85}", "\u{2028}", "\u{2029}")
+  file = each(
+    "[SKIP]One two\nthree[tree] four\n\n[SKIP, SC]five[+so]\n[SKIP]six\nseven[STOP]\n",
+    "One\ntwo [SKIP]three\n",
+  )
+  school = "# Ours\ninsertions = no error # since May\n{each("easy from = 99", "easy")}\n"
+  command = each("score", "parents")
+  with_tool(() => {
+    write_file("school", school)
+    expected = run_command("{command} - --rules school", input: file)
+    write_file("school", school.replace("\n", line_break))
+    expect run_command("{command} - --rules school", input: file.replace("\n", line_break))
+      == expected
+  })
+}
