@@ -55,6 +55,8 @@
 - A letter pattern has to come up at two places. Self-corrected attempts count toward it. A name
   that's already been counted doesn't, nor does a guess that shares under half of the word's letters
   and letter teams. Parents are shown the three commonest patterns.
+- A line may end in LF, CR LF, CR or a word processor's line break. A mark on a line of its own is
+  refused unless it has LF or CR LF around it.
 - The reports number lines as in the printed passage, and mistakes as in the file.
 - Marks after the stop aren't scored, but still have to make sense. A second stop is refused.
 - A byte-order mark at the start of a file isn't part of the passage.

@@ -4,6 +4,7 @@ import io
 import scan
 import system
 import ./figures
+import ./lines
 import ./markup { Mistake }
 import ./parents
 import ./reading { Reading }
@@ -58,7 +59,7 @@ fn load<T: Owned>(path: Path?, name: Str, parse: fn(Str) -> T fails Mistake) -> 
     else fail Failure { problem: :unreadable, message: "{name}: save it as UTF-8 text" }
   text = whole.trim_prefix("\u{feff}")
   parse(text) catch mistake {
-    at = scan.position(text, mistake.offset)
+    at = scan.position(lines.with_line_feeds(text), mistake.offset)
     message = "{name}:{at.line}:{at.column}: {mistake.message}"
     fail Failure { problem: :mistake, message }
   }

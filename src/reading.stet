@@ -2,6 +2,7 @@
 import scan
 import unicode
 import ./attempts { Refusal, Step }
+import ./lines { with_line_feeds }
 import ./markup { Mark, Mistake }
 import ./words { Span }
 
@@ -47,7 +48,7 @@ pub spec fn printed_words(event: Event) -> Int {
 // Goes through a passage's words and marks together. The words are found with the marks taken out,
 // so no mark can change what they are.
 type Parser {
-  passage: Str,
+  passage: Str,  // Every line of it ends in an LF.
   lines: scan.LineIndex,
   spans: List<Span>,
   words_passed: Size = 0,
@@ -110,6 +111,12 @@ fn Parser.check_place(self, mark: Mark) {
   var before = @passage[..mark.place], after = @passage[mark.place..]
   neighbors = [before.next_back(), after.next_char()]
   if not mark.has_own_line and not neighbors.any(side => side is some(c) and not c.is_space()) {
+    if (neighbors[0] is none | some('\n')) and @passage[mark.place..].cut('\n').0.is_blank() {
+      fail Refusal {
+        message: "a mark on its own line needs no spaces after it, and LF or CR LF line endings",
+      }
+    }
+
     fail Refusal {
       message: "a mark has to touch a word, with no space between, or have its own line",
     }
@@ -293,7 +300,13 @@ pub fn parse(file: Str) -> Reading {
 
   separated = markup.separate(file)
   passage = separated.passage.utf8() else panic("only whole characters are taken out")
-  var parser = Parser { passage, lines: scan.LineIndex.new(passage), spans: words.find(passage) }
+  plain = with_line_feeds(passage)
+  var parser = Parser {
+    passage: plain,
+    lines: scan.LineIndex.new(plain),
+    spans: words.find(passage),
+  }
+
   for at, mark in separated.marks {
     invariant parser.marks_taken() == at
 

@@ -24,6 +24,9 @@ test "a mark that would leave a space behind is refused" {
     == "4: a mark has to touch a word, with no space between, or have its own line"
 }
 
+expect mistake_in(each("Go\r[STOP]\rOn", "Go\n[STOP]\u{2028}On", "Go\u{b}[STOP]", "Go\n[STOP] \n"))
+  == "3: a mark on its own line needs no spaces after it, and LF or CR LF line endings"
+
 test "attempts have to belong to one word" {
   expect mistake_in(each("dog [x]ran", "dog\n[x]\n", "an--[x]b", "a , [x]!", "... [x]a"))
     == "4: put this mark straight after its word"

@@ -1,4 +1,5 @@
 // The school's scoring rules. The defaults are the usual ones for running records.
+import ./lines
 import ./markup { Mistake }
 
 pub type RepeatedNames = first_time | every_time
@@ -60,7 +61,8 @@ fn normalized(text: Str) -> Text { text.lower_ascii().words().list().join("_") }
 // Reads lines such as "skipped lines = one error". A rule that's left out keeps its default.
 pub fn parse(file: Str) -> Rules {
   var rules = Rules {}, given = Set<Text>(), line_start: Size = 0, level_offset: Size = 0
-  for line in file.split('\n') {
+  text = lines.with_line_feeds(file)
+  for line in text.split('\n') {
     offset = line_start
     line_start += line.size + 1
     (setting, _) = line.cut('#')
