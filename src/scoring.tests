@@ -62,3 +62,6 @@ test "the little words in a list of names cost an error every time" {
 expect totals("[names: Sam, An]\nSam An[T] An[T]") == (3, 1, 0)
 
 expect totals("[SKIP]One two\rthree four\rfive six") == (6, 2, 0)
+
+expect totals("horse[house, P, horse, R]", Rules { repeats: :error, prompts: :no_error })
+  == (1, 1, 0)
