@@ -126,6 +126,13 @@ pub fn score(events: [Event], rules: Rules) -> Score {
     if is_charged_help { finding.errors == 1 or finding.is_repeated_name }
   }
 
+  // Where repeats are errors, only a self-correction or an excused name lets one off.
+  claim every finding in result.findings {
+    if rules.repeats is :error and finding.event is :word(word) and word.steps.has(:repeated) {
+      finding.errors == 1 or finding.is_repeated_name or is_corrected_unaided(finding.event)
+    }
+  }
+
   stop = events.find_where(event => event is :stop) else events.size
   findings = judge_all(events[..stop], rules)
   Score {
