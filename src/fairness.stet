@@ -16,6 +16,14 @@ pub spec fn is_missed(word: reading.Word, rules: Rules) -> Bool {
   verdict is :misread | :omitted | :told or (verdict is :prompted and rules.prompts is :error)
 }
 
+// A word that costs an error only because it was repeated.
+pub spec fn is_charged_repeat(word: reading.Word, rules: Rules) -> Bool {
+  rules.repeats is :error
+    and word.steps.has(:repeated)
+    and not is_missed(word, rules)
+    and not attempts.is_corrected_unaided(word.steps)
+}
+
 pub spec fn misses_name(event: Event, name: Text, rules: Rules) -> Bool {
   event is :word(word) and word.name == name and is_missed(word, rules)
 }
@@ -30,10 +38,7 @@ pub spec fn is_excused(events: [Event], at: Int, rules: Rules) -> Bool {
 
 pub spec fn errors_due(event: Event, rules: Rules) -> Int {
   match event {
-    :word(word) => {
-      is_charged_repeat = attempts.verdict(word.steps) is :repeated and rules.repeats is :error
-      if is_missed(word, rules) or is_charged_repeat { 1 } else { 0 }
-    }
+    :word(word) => if is_missed(word, rules) or is_charged_repeat(word, rules) { 1 } else { 0 }
     :insertion(insertion) => {
       if rules.insertions is :error and not insertion.is_corrected {
         insertion.word_count
@@ -62,9 +67,13 @@ pub spec fn words_due(event: Event, rules: Rules) -> Int {
   }
 }
 
-pub spec fn verdict_due(event: Event) -> Verdict? {
+pub spec fn verdict_due(event: Event, rules: Rules) -> Verdict? {
   match event {
-    :word(word) => attempts.verdict(word.steps)
+    :word(word) => if is_charged_repeat(word, rules) {
+      :repeated
+    } else {
+      attempts.verdict(word.steps)
+    }
     :insertion(insertion) => if insertion.is_corrected { :self_corrected } else { :inserted }
     :skipped_line(_) => :skipped
     :late_line(line) => if line.was_prompted { :prompted } else { :self_corrected }
@@ -73,7 +82,7 @@ pub spec fn verdict_due(event: Event) -> Verdict? {
 }
 
 // The teacher gave this kind of help at a word that the child hadn't yet said.
-pub spec fn is_helped_first(event: Event, help: attempts.Step) -> Bool {
+pub spec fn is_helped_first(event: Event, help: Step) -> Bool {
   event is :word(word)
     and any at in 0..word.steps.size { word.steps[at] == help and not word.steps[..at].has(:right) }
 }
@@ -81,7 +90,7 @@ pub spec fn is_helped_first(event: Event, help: attempts.Step) -> Bool {
 pub spec fn is_fair(finding: Finding, events: [Event], at: Int, rules: Rules) -> Bool {
   event = events.get(at) else return false
   finding.event == event
-    and finding.verdict == verdict_due(event)
+    and finding.verdict == verdict_due(event, rules)
     and (finding.verdict is :self_corrected) == is_corrected_unaided(event)
     and finding.words == words_due(event, rules)
     and finding.is_repeated_name == is_excused(events, at, rules)

@@ -1,7 +1,7 @@
 // Applies the school's rules to the events of a reading.
 part fairness
 
-import ./attempts { Verdict }
+import ./attempts { Step, Verdict }
 import ./reading { Event }
 import ./rules { Cost, Rules }
 
@@ -29,13 +29,24 @@ fn errors_at_word(verdict: Verdict, rules: Rules) -> Size {
   }
 }
 
+// A prompt that costs nothing mustn't hide a repeat that does.
+fn verdict_to_score(steps: [Step], rules: Rules) -> Verdict {
+  verdict = attempts.verdict(steps)
+  is_free_prompt = verdict == :prompted and rules.prompts == :no_error
+  if is_free_prompt and rules.repeats == :error and steps.has(:repeated) {
+    :repeated
+  } else {
+    verdict
+  }
+}
+
 // Scores an event by itself, with no regard to what came before it.
 fn judge(event: Event, rules: Rules) -> Finding {
   require event is not :stop
 
   match event {
     :word(word) => {
-      verdict = attempts.verdict(word.steps)
+      verdict = verdict_to_score(word.steps, rules)
       Finding { event, verdict, words: 1, errors: errors_at_word(verdict, rules) }
     }
     :insertion(insertion) => if insertion.is_corrected {
