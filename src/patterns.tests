@@ -37,3 +37,5 @@ test "repeated names and words after the stop make no pattern" {
   expect patterns_in("[names: Ben]\nBen[Den] Ben[Den]") == ""
   expect patterns_in("big[dig][STOP] dog[bog] bad[dad]") == ""
 }
+
+expect patterns_in("[names: Ben]\nBen[Den] Ben[Den, SC] Ben[Den, SC]") == ""
