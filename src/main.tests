@@ -90,6 +90,14 @@ test "patterns adds up several readings, each as far as its own stop" with scena
   })
 }
 
+test "a name counts once in each reading" with scenarios {
+  with_tool(() => {
+    write_file("monday", "[names: Ben]\nBen[Den] Ben[Den, SC]")
+    write_file("friday", "[names: Ben]\nBen[Den, SC] Ben[Den]")
+    expect run_command("patterns monday friday").stdout.contains(`2  mixing up "b" and "d"`)
+  })
+}
+
 test "no report or message depends on how lines are broken" with scenarios {
   line_break = each("\r\n", "\r", "\u{b}", "\u{85}", "\u{2028}", "\u{2029}")
   file = each(

@@ -39,3 +39,20 @@ test "repeated names and words after the stop make no pattern" {
 }
 
 expect patterns_in("[names: Ben]\nBen[Den] Ben[Den, SC] Ben[Den, SC]") == ""
+
+table AtName  | mark: Str {
+  misread     | "Den"
+  corrected   | "Den, SC"
+  told        | "Den, T"
+  prompted    | "Den, P, Ben"
+  false_start | "D-, Ben, R"
+}
+
+test "a name counts toward a pattern once, however each try at it ends" (tries: List<AtName>) {
+  file = "[names: Ben]\nBen " + tries.map(at_name => "Ben[{at_name.mark}] ").join("")
+  expect patterns_in(file) == ""
+  expect patterns_in("{file}big[dig]").starts_with("2 mixing up") == not tries.is_empty()
+}
+
+expect patterns_in("[names: Ben]\nBen[T] Ben[Den, SC] big[dig]") == ""
+expect patterns_in("[names: Ben]\nBen[?, SC] Ben[R] Ben[Den] big[dig]").starts_with("2 mixing up")
