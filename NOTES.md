@@ -52,9 +52,11 @@
 - Accuracy doesn't go below 0%. A reading with no words has no accuracy and no level.
 - The error rate is one in every so many words, and the self-correction rate is one in every so many
   errors and self-corrections together, each to the nearest whole number.
-- A letter pattern has to come up at two places. Self-corrected attempts count toward it. A name
-  that's already been counted doesn't, nor does a guess that shares under half of the word's letters
-  and letter teams. Parents are shown the three commonest patterns.
+- A letter pattern has to come up at two places. Self-corrected attempts count toward it. A guess
+  that shares under half of the word's letters and letter teams doesn't. Parents are shown the three
+  commonest patterns.
+- A name counts toward the patterns at one place in a reading, and not after it has cost an error,
+  unless the school charges for names every time.
 - A line may end in LF, CR LF, CR or a word processor's line break. A mark on a line of its own is
   refused unless it has LF or CR LF around it.
 - The reports number lines as in the printed passage, and mistakes as in the file.

@@ -7,6 +7,7 @@ import ./figures
 import ./lines
 import ./markup { Mistake }
 import ./parents
+import ./patterns
 import ./reading { Reading }
 import ./report
 import ./rules { Rules }
@@ -78,8 +79,12 @@ fn run(options: Options) {
     :score(file) => report.write(load_reading(file), in_force)
     :parents(file) => parents.write(load_reading(file), in_force)
     :patterns(files) => {
-      findings = files.flat_map(file => scoring.score(load_reading(file).events, in_force).findings)
-      report.patterns_table(findings)
+      sightings = files.flat_map(file => {
+        score = scoring.score(load_reading(file).events, in_force)
+        patterns.sightings(score.findings, in_force)
+      })
+
+      report.patterns_table(sightings)
     }
     :passage(file) => load_reading(file).passage
     :rules => rules.write(in_force)

@@ -168,8 +168,8 @@ fn praise(findings: [Finding], child: Str) -> List<Text> {
   ]
 }
 
-fn practice(findings: [Finding]) -> List<Text> {
-  patterns.find(findings).first_items(patterns_shown).map(pattern => {
+fn practice(findings: [Finding], rules: Rules) -> List<Text> {
+  patterns.find(patterns.sightings(findings, rules)).first_items(patterns_shown).map(pattern => {
     examples = pattern.examples.first_items(examples_shown)
       .map(example => "\"{example.said}\" for \"{example.printed}\"")
     "Watch for {patterns.describe(pattern.confusion)}. "
@@ -192,5 +192,5 @@ pub fn write(reading: Reading, rules: Rules) -> Text {
     + section("What went well", praise(marked, child))
     + section("The mistakes that we counted", counted(tallies(marked), child))
     + section("What we didn't count as a mistake", not_counted(marked, child))
-    + section("When you read together", practice(marked))
+    + section("When you read together", practice(marked, rules))
 }

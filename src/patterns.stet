@@ -1,5 +1,7 @@
 // Finds the confusions that keep coming back.
 import ./confusions { Confusion }
+import ./reading { Word }
+import ./rules { Rules }
 import ./scoring { Finding }
 import ./words
 
@@ -11,18 +13,37 @@ pub data Example { printed: Text, said: Text }
 // `times` counts places in the passage, and not attempts. No two examples are the same.
 pub data Pattern { confusion: Confusion, times: Size, examples: List<Example> }
 
-// Self-corrected attempts count, since they show the same trouble. A name that's already been
-// counted doesn't, or one hard name would look like a pattern.
-fn examples_in(finding: Finding) -> Map<Confusion, Example> {
+// A confusion at one place in a passage.
+pub type Sighting { confusion: Confusion, example: Example }
+
+// Self-corrected attempts count, since they show the same trouble.
+fn examples_in(word: Word) -> Map<Confusion, Example> {
   var found = Map<Confusion, Example>()
-  :word(word) = finding.event else return found
-  if finding.is_repeated_name { return found }
   for step in word.steps {
     :wrong(attempt) = step else continue
     for confusion in confusions.in_attempt(word.printed, attempt) {
       if not found.has(confusion) {
         found[confusion] = Example { printed: word.printed, said: attempt.said }
       }
+    }
+  }
+
+  found
+}
+
+// The findings are those of one reading. A name that's already been counted, as an error or toward
+// a pattern, is passed over, or one hard name would look like a pattern.
+pub fn sightings(findings: [Finding], rules: Rules) -> List<Sighting> {
+  var found = List<Sighting>(), counted_names = Set<Text>()
+  for finding in findings {
+    :word(word) = finding.event else continue
+    if word.name is some(name) and counted_names.has(name) { continue }
+    examples = examples_in(word)
+    for confusion, example in examples { found.push(Sighting { confusion, example }) }
+
+    is_counted = not examples.is_empty() or scoring.missed_name(finding) is not none
+    if is_counted and rules.repeated_names == :first_time and word.name is some(name) {
+      counted_names.add(name)
     }
   }
 
@@ -59,12 +80,10 @@ fn distinct_examples(examples: [Example]) -> List<Example> {
 }
 
 // The commonest come first, and ties are in the order that they were met.
-pub fn find(findings: [Finding]) -> List<Pattern> {
+pub fn find(sighted: [Sighting]) -> List<Pattern> {
   var seen = Map<Confusion, List<Example>>()
-  for finding in findings {
-    for confusion, example in examples_in(finding) {
-      seen.get_or_insert(confusion, []).push(example)
-    }
+  for sighting in sighted {
+    seen.get_or_insert(sighting.confusion, []).push(sighting.example)
   }
 
   var patterns = List<Pattern>()

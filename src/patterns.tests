@@ -1,8 +1,5 @@
-import ./reading
-import ./rules { Rules }
-
 fn patterns_in(file: Str) -> Text {
-  found = find(scoring.score(reading.parse(file).events, Rules {}).findings)
+  found = find(sightings(scoring.score(reading.parse(file).events, Rules {}).findings, Rules {}))
   found
     .map(pattern => {
       examples = pattern.examples.map(example => "{example.printed}/{example.said}").join(" ")

@@ -2,7 +2,7 @@
 import unicode
 import ./attempts { Step, Verdict }
 import ./figures
-import ./patterns
+import ./patterns { Sighting }
 import ./reading { Detail, Reading }
 import ./rules { Rules }
 import ./scoring { Finding, Score }
@@ -100,9 +100,9 @@ fn summary(reading: Reading, score: Score, rules: Rules) -> Text {
   unicode.format_table(rows, [])
 }
 
-// The findings may come from several readings.
-pub fn patterns_table(findings: [Finding]) -> Text {
-  found = patterns.find(findings)
+// The sightings may come from several readings.
+pub fn patterns_table(sightings: [Sighting]) -> Text {
+  found = patterns.find(sightings)
   if found.is_empty() { return "No letter pattern caused trouble more than once.\n" }
   var rows: List<List<Text>> = [["Times", "Letter pattern", "Printed > heard"]]
   for pattern in found {
@@ -117,5 +117,6 @@ pub fn patterns_table(findings: [Finding]) -> Text {
 
 pub fn write(reading: Reading, rules: Rules) -> Text {
   score = scoring.score(reading.events, rules)
-  summary(reading, score, rules) + findings_table(score) + "\n" + patterns_table(score.findings)
+  sightings = patterns.sightings(score.findings, rules)
+  summary(reading, score, rules) + findings_table(score) + "\n" + patterns_table(sightings)
 }

@@ -76,7 +76,7 @@ fn judge(event: Event, rules: Rules) -> Finding {
 }
 
 // Returns the name, if the finding is an error because the child couldn't read one.
-fn missed_name(finding: Finding) -> Text? {
+pub fn missed_name(finding: Finding) -> Text? {
   :word(word) = finding.event else return none
   if finding.errors > 0 and finding.verdict != :repeated { word.name } else { none }
 }
