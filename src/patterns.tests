@@ -53,3 +53,6 @@ test "a name counts toward a pattern once, however each try at it ends" (tries: 
 
 expect patterns_in("[names: Ben]\nBen[T] Ben[Den, SC] big[dig]") == ""
 expect patterns_in("[names: Ben]\nBen[?, SC] Ben[R] Ben[Den] big[dig]").starts_with("2 mixing up")
+
+expect patterns_in("trees[tree] bees[bee]") == `2 the ending "s": trees/tree bees/bee`
+expect patterns_in("cried[cry] needed[need]") == `2 the ending "ed": cried/cry needed/need`
