@@ -34,3 +34,34 @@ test "any attempt that's accepted can be compared with any word" (printed: Text,
     if step is :wrong(attempt) { _ = in_attempt(printed, attempt) }
   }
 }
+
+// Each family is a word, and then its forms with s, ed and ing.
+test "one form of a word read as another is trouble with that ending" {
+  family = each(
+    "jump jumps jumped jumping",
+    "like likes liked liking",
+    "use uses used using",
+    "hop hops hopped hopping",
+    "call calls called calling",
+    "dress dresses dressed dressing",
+    "wish wishes wished wishing",
+    "need needs needed needing",
+    "flower flowers flowered flowering",
+    "interest interests interested interesting",
+    "agree agrees agreed agreeing",
+    "cry cries cried crying",
+    "carry carries carried carrying",
+    "play plays played playing",
+  )
+    .words()
+    .list()
+  (printed, said) = (each(0..4), each(0..4))
+  if printed == said { return }
+  ending = ["", "s", "ed", "ing"][if printed == 0 { said } else { printed }]
+  expect shown_by(family[printed], family[said]) == [:ending(ending)]
+}
+
+test "a word that only looks like another's form isn't trouble with an ending" {
+  (printed, said) = each(("glass", "glas"), ("cape", "caps"), ("her", "he"), ("thing", "the"))
+  expect not shown_by(printed, said).any(confusion => confusion is :ending(_))
+}
