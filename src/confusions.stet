@@ -11,30 +11,49 @@ pub type Confusion =
   | ending(Text)  // An ending was dropped, added or changed.
   | order         // The right letters were read in the wrong order.
 
-// Longer endings come first.
-const endings: List<Text> = ["ing", "est", "ed", "er", "es", "ly", "'s", "s"]
+const endings: [Str] = ["ing", "est", "ed", "er", "es", "ly", "'s", "s"]
 
-// Splits a word so that like and liked, or run and running, have the same stem.
-fn stem_and_ending(word: Str) -> (Text, Text) {
-  var stem = "{word}", ending = ""
+// Returns the words that may become `rest` before an ending, as like, run and cry do in liked,
+// running and cried. A plain s changes nothing, and never follows another.
+fn stems(rest: Str, suffix: Str) -> List<Text> {
+  if suffix is "s" | "'s" {
+    return if suffix == "s" and rest.ends_with("s") { [] } else { [rest] }
+  }
+
+  var found: List<Text> = [rest, "{rest}e"]
+  if rest.strip_suffix("i") is some(start) { found.push("{start}y") }
+  if rest.char_list() is [.., before, last] and before == last {
+    found.push(rest.trim_suffix("{last}"))
+  }
+
+  found
+}
+
+data Split { stem: Text, ending: Text }
+
+// Spelling alone can't say whether flower is flow and er, so this returns every possibility.
+fn splits(word: Str) -> List<Split> {
+  var found: List<Split> = [Split { stem: word, ending: "" }]
   for suffix in endings {
-    if word.strip_suffix(suffix) is some(rest) and rest.size >= 2 and alignment.has_vowel(rest) {
-      stem = rest
-      ending = if suffix == "es" { "s" } else { suffix }
-      break
+    rest = word.strip_suffix(suffix) else continue
+    if rest.size < 2 or not alignment.has_vowel(rest) { continue }
+    for stem in stems(rest, suffix) {
+      found.push(Split { stem, ending: if suffix == "es" { "s" } else { suffix } })
     }
   }
 
-  var letters = stem.char_list()
-  if letters is [.., _, before, last] and (last == 'e' or last == before) { _ = letters.pop() }
-  (letters.map(letter => "{letter}").join(""), ending)
+  found
 }
 
 fn changed_ending(printed: Str, said: Str) -> Text? {
-  (printed_stem, printed_ending) = stem_and_ending(printed)
-  (said_stem, said_ending) = stem_and_ending(said)
-  if printed_stem != said_stem or printed_ending == said_ending { return none }
-  if printed_ending.is_empty() { said_ending } else { printed_ending }
+  heard = splits(said)
+  for meant in splits(printed) {
+    other = heard.first_where(split => split.stem == meant.stem and split.ending != meant.ending)
+      else continue
+    return if meant.ending.is_empty() { other.ending } else { meant.ending }
+  }
+
+  none
 }
 
 // Whether the teacher writes l or ll for a sound says nothing about the child.
