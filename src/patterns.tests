@@ -56,3 +56,5 @@ expect patterns_in("[names: Ben]\nBen[?, SC] Ben[R] Ben[Den] big[dig]").starts_w
 
 expect patterns_in("trees[tree] bees[bee]") == `2 the ending "s": trees/tree bees/bee`
 expect patterns_in("cried[cry] needed[need]") == `2 the ending "ed": cried/cry needed/need`
+
+expect patterns_in("can't[can] won't[won]") == `2 leaving out "t": can't/can won't/won`
