@@ -65,3 +65,14 @@ test "a word that only looks like another's form isn't trouble with an ending" {
   (printed, said) = each(("glass", "glas"), ("cape", "caps"), ("her", "he"), ("thing", "the"))
   expect not shown_by(printed, said).any(confusion => confusion is :ending(_))
 }
+
+test "punctuation inside a word changes no confusion" {
+  (printed, said) = each(("cant", "can"), ("cant", "cont"), ("cant", "cant"), ("wed", "wend"))
+  with_mark = (printed[..2] + each("'", "’", ".") + printed[2..])
+  plain = if printed == said { [] } else { shown_by(printed, said) }
+  expect shown_by(with_mark, said) == plain
+  expect shown_by(said, with_mark) == if printed == said { [] } else { shown_by(said, printed) }
+}
+
+expect shown_by("dog's", "dog") == [:ending("'s")]
+expect shown_by("it's", "its") == []
