@@ -85,9 +85,16 @@ fn in_column(column: Column) -> List<Confusion> {
   found
 }
 
+// An apostrophe can't be heard.
+fn letters_of(spelling: Str) -> Text {
+  spelling.char_list().filter(words.is_word_char).map(letter => "{letter}").join("")
+}
+
 pub fn in_attempt(word: Str, attempt: Attempt) -> List<Confusion> {
-  printed = words.spelling(word)
-  said = words.spelling(attempt.said)
+  (word_spelling, attempt_spelling) = (words.spelling(word), words.spelling(attempt.said))
+  (printed, said) = (letters_of(word_spelling), letters_of(attempt_spelling))
+  if printed == said { return [] }
+
   printed_units = alignment.units(printed)
   said_units = alignment.units(said)
   if attempt.is_part {
@@ -95,7 +102,7 @@ pub fn in_attempt(word: Str, attempt: Attempt) -> List<Confusion> {
     if said_units.size == 1 {
       return in_column(Column { printed: printed_units.first(), said: said_units[0] })
     }
-  } else if changed_ending(printed, said) is some(ending) {
+  } else if changed_ending(word_spelling, attempt_spelling) is some(ending) {
     return [:ending(ending)]
   } else if printed.char_list().sorted() == said.char_list().sorted() {
     return [:order]
