@@ -69,3 +69,8 @@ test "any other number in words is refused, if an error would rest on it" {
 
 expect attempts.parse("?, 3rd", "third") fails Refusal { .. }
 expect attempts.parse("seven pounds", "7") fails Refusal { .. }
+
+test "a false start isn't taken for the short form of the word" {
+  (printed, short) = each(("doctor", "dr"), ("mister", "mr"), ("missus", "mrs"), ("twelve", "12"))
+  expect on_word(printed, each("{short}-", "{short[..1]}-{short[1..]}")) == :misread
+}
