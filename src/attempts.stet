@@ -192,7 +192,8 @@ fn leads_up_to(said: Str, target: Str) -> Bool {
 fn parse_attempt(said: Str, printed: Str) -> Step {
   check_speech(said)
   aloud = spoken.aloud(printed)
-  good = compare_spellings(said, printed) else compare_spellings(spoken.aloud(said), aloud)
+  said_aloud = if is_sounding_out(said, printed) { "{said}" } else { spoken.aloud(said) }
+  good = compare_spellings(said, printed) else compare_spellings(said_aloud, aloud)
   if good is some(step) { return step }
 
   target = words.spelling(printed)
