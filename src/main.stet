@@ -37,9 +37,10 @@ spec fn is_in_force(used: Rules) -> Bool {
   }
 }
 
-// No command, now or later, scores a reading or finds its level by any other rules.
+// No command, now or later, finds a score, a level or letter patterns by any other rules.
 claim before scoring.score(_, used) { is_in_force(used) }
 claim before figures.level(_, used) { is_in_force(used) }
+claim before patterns.sightings(_, used) { is_in_force(used) }
 
 table Problem | exit_code: u8 {
   mistake     | 1
