@@ -6,11 +6,23 @@
 - **Is a word that's corrected and then misread again a self-correction?** Here it isn't. The
   child's last attempt stands, so it's one error and no self-correction.
 - **Which words are names?** Only those that the teacher lists. A capital letter doesn't tell "Sam"
-  from "Then", and a wrong guess would change the score without anyone noticing.
+  from "Then", and a wrong guess would change the score without anyone noticing. A listed
+  name that's also a word, such as Will or the Little of Little Bear, is excused wherever it has a
+  capital. The alternative is to mark each place where it's a name.
 - **Should a right attempt count if it's spelled another way?** Only for whole numbers under 100,
   Mr, Mrs and Dr. `St.[um, street]`, `café[caff, cafe]` and `can't[can, cant]` each cost an error,
   since the same differences can be real slips, as in `we're[were]`. Refusing such marks would be
   safer, but would leave only `?` for those slips.
+- **Should `[stop]`, `[Stop]`, `[skip]` and `[told]` be refused?** Here they're speech, as in
+  `shop[stop]` and `cold[told]`. A teacher who meant the code gets one false error, and after a lost
+  stop all the unread words count as right. Refusing them would need another way to write the word.
+- **Should sounds count, and not just spelling?** Here `knee[n-, knee]` is a self-correction and
+  counts toward a pattern, though the sound was right. And `hoping[hopping]` shows no pattern, since
+  a doubled consonant is taken for the teacher's spelling. Sounds would need a dictionary.
+- **Is a word that's hyphenated across two lines one word?** Here it's two, and & is none, so either
+  can move the accuracy a little. Joining the halves would put one word on two lines for `[SKIP]`.
+- **Should `marks patterns` notice a file that's named twice?** Here it counts twice, so each slip
+  in it looks like a pattern. It could be refused, or counted once.
 
 ## Rules that must always hold
 1. Taking the marks out gives me back the printed passage, exactly.
@@ -33,7 +45,7 @@
   `third[3rd]` are refused, unless another attempt follows or the word was told.
 - An attempt that ends in a hyphen, or has one at a place where the word doesn't, is sounding out.
   It's a slip only if it isn't how the word starts. A word that's never said whole is misread.
-- An attempt that holds the word itself after a space, a hyphen or a dot is refused, as in
+- An attempt that ends in the word itself after a space, a hyphen or a dot is refused, as in
   `horse[h-h-horse]`. It may have been a stammer, a self-correction or an insertion.
 - A code that's run together with something else, as in `[SC.]`, `[Rx2]` or `[h-T]`, is refused,
   and so is `[s.c.]`. Before a hyphen, as in `[T-]`, the same letters are a sound.
@@ -55,6 +67,7 @@
 - A letter pattern has to come up at two places. Self-corrected attempts count toward it. A guess
   that shares under half of the word's letters and letter teams doesn't. Parents are shown the three
   commonest patterns.
+- Punctuation inside a word is no part of a letter pattern, except in the ending 's.
 - A name counts toward the patterns at one place in a reading, and not after it has cost an error,
   unless the school charges for names every time.
 - A line may end in LF, CR LF, CR or a word processor's line break. A mark on a line of its own is
