@@ -166,9 +166,12 @@ pub fn check_speech(said: Str) {
   }
 }
 
+fn is_unfinished(said: Str) -> Bool {
+  said.char_list().last() is some(last) and words.is_hyphen(last)
+}
+
 fn is_sounding_out(said: Str, printed: Str) -> Bool {
-  (said.char_list().last() is some(last) and words.is_hyphen(last))
-    or not words.breaks(printed).has_all(words.breaks(said))
+  is_unfinished(said) or not words.breaks(printed).has_all(words.breaks(said))
 }
 
 // Returns none if the attempt is wrong.
@@ -182,6 +185,7 @@ fn compare_spellings(said: Str, printed: Str) -> Step? {
 // Whether an attempt ends in the word after a break, as h-h-horse does. The point of 1.5 is no
 // break.
 fn leads_up_to(said: Str, target: Str) -> Bool {
+  if is_unfinished(said) { return false }
   words.spelling(said).ends_with(target) and unicode.char_indices(said).any(((at, c)) => {
     is_break =
       c == ' ' or words.is_hyphen(c) or (c == '.' and not words.is_between_digits(said, at))

@@ -145,3 +145,5 @@ test "an attempt is sounding out exactly when it breaks the word where the print
 }
 
 expect parse("hor\u{ad}se", each("horse", "hor\u{ad}se")) == [:right]
+
+expect verdict(parse("c-at-", "at")) == :misread
