@@ -1,26 +1,9 @@
 # Notes
 
 ## Open questions about the spec
-- **What are the school's scoring rules?** The spec doesn't give them. The defaults are the usual
-  ones for running records, and a school can change them in a rules file.
-- **Is a word that's corrected and then misread again a self-correction?** Here it isn't. The
-  child's last attempt stands, so it's one error and no self-correction.
-- **Which words are names?** Only those that the teacher lists. A capital letter doesn't tell "Sam"
-  from "Then", and a wrong guess would change the score without anyone noticing. A listed
-  name that's also a word, such as Will or the Little of Little Bear, is excused wherever it has a
-  capital. The alternative is to mark each place where it's a name.
-- **Should a right attempt count if it's spelled another way?** Only for whole numbers under 100,
-  Mr, Mrs and Dr. `St.[um, street]`, `café[caff, cafe]` and `can't[can, cant]` each cost an error,
-  since the same differences can be real slips, as in `we're[were]`. Refusing such marks would be
-  safer, but would leave only `?` for those slips.
 - **Should `[stop]`, `[Stop]`, `[skip]` and `[told]` be refused?** Here they're speech, as in
   `shop[stop]` and `cold[told]`. A teacher who meant the code gets one false error, and after a lost
   stop all the unread words count as right. Refusing them would need another way to write the word.
-- **Should sounds count, and not just spelling?** Here `knee[n-, knee]` is a self-correction and
-  counts toward a pattern, though the sound was right. And `hoping[hopping]` shows no pattern, since
-  a doubled consonant is taken for the teacher's spelling. Sounds would need a dictionary.
-- **Is a word that's hyphenated across two lines one word?** Here it's two, and & is none, so either
-  can move the accuracy a little. Joining the halves would put one word on two lines for `[SKIP]`.
 - **Should `marks patterns` notice a file that's named twice?** Here it counts twice, so each slip
   in it looks like a pattern. It could be refused, or counted once.
 
@@ -35,10 +18,13 @@
 7. A mark that can't be understood is refused with its place, and never guessed at or dropped.
 
 ## Other rules that a user would notice
+- The default rules are the usual ones for running records, and a rules file changes them.
 - Contractions, hyphenated words, "a.m." and "1,000" are one word each. A dash or a line break
-  separates words, even after a hyphen.
+  separates words, so a word that's hyphenated across two lines is two. & is no word.
 - An attempt is compared with its word without regard to capitals, hyphens, spaces, or a full stop
   or apostrophe at either end. Accents count, and so do apostrophes inside the word.
+- Attempts go by spelling, and not by sound. `St.[um, street]`, `café[caff, cafe]` and
+  `can't[can, cant]` each cost an error, and `knee[n-, knee]` is a self-correction.
 - In a mark too, a comma or a colon between digits is part of a number, and 1000 is the same as
   1,000. `12[21,12]` is refused, since it could be one attempt or two.
 - Words can't be compared with figures such as 100, 3rd or 9:30. So `100[a hundred]` and
@@ -50,10 +36,13 @@
 - A code that's run together with something else, as in `[SC.]`, `[Rx2]` or `[h-T]`, is refused,
   and so is `[s.c.]`. Before a hyphen, as in `[T-]`, the same letters are a sound.
 - `[SC]` with no slip written before it is still a self-correction.
+- A word that's corrected and then misread again is one error, and no self-correction.
 - Help that comes after the child has a word right for good costs nothing, and doesn't undo a
   self-correction.
-- A name matches only where it's printed with a capital, with or without 's. Each word of a listed
-  name is a name of its own, except for the, and, of, a, an and in, unless they're listed alone.
+- Only listed names are names. One matches wherever it's printed with a capital, with or without 's,
+  even if it's also a word, such as Will.
+- Each word of a listed name is a name of its own, except for the, and, of, a, an and in, unless
+  they're listed alone.
 - A name that's nowhere in the passage, or never printed with a capital, is refused, as is a list
   with no name in it. In "van Gogh", only Gogh is a name.
 - A name that's self-corrected, repeated or in a skipped line doesn't use up its one error.
@@ -67,6 +56,8 @@
 - A letter pattern has to come up at two places. Self-corrected attempts count toward it. A guess
   that shares under half of the word's letters and letter teams doesn't. Parents are shown the three
   commonest patterns.
+- Patterns go by spelling too. The n- of `knee[n-, knee]` counts toward one, and the doubled
+  consonant of `hoping[hopping]` doesn't.
 - Punctuation inside a word is no part of a letter pattern, except in the ending 's.
 - A name counts toward the patterns at one place in a reading, and not after it has cost an error,
   unless the school charges for names every time.
