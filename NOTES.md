@@ -16,6 +16,7 @@
 5. Repeated names and skipped lines cost what the school's rules say, and no more.
 6. The accuracy is never overstated, and the level always agrees with the accuracy that's shown.
 7. A mark that can't be understood is refused with its place, and never guessed at or dropped.
+8. A quoted attempt counts exactly as that speech does, and never as a code.
 
 ## Other rules that a user would notice
 - The default rules are the usual ones for running records, and a rules file changes them.
@@ -35,6 +36,8 @@
   `horse[h-h-horse]`. It may have been a stammer, a self-correction or an insertion.
 - A code that's run together with something else, as in `[SC.]`, `[Rx2]` or `[h-T]`, is refused,
   and so is `[s.c.]`. Before a hyphen, as in `[T-]`, the same letters are a sound.
+- Quotes go around one whole attempt, with any full stop inside them, and the two needn't be of the
+  same kind. A code or an insertion in quotes is refused.
 - `[SC]` with no slip written before it is still a self-correction.
 - A word that's corrected and then misread again is one error, and no self-correction.
 - Help that comes after the child has a word right for good costs nothing, and doesn't undo a

@@ -194,6 +194,9 @@ fn leads_up_to(said: Str, target: Str) -> Bool {
 }
 
 fn parse_attempt(said: Str, printed: Str) -> Step {
+  // Speech is never taken for a code.
+  claim if succeeds { result is :right | :started | :wrong(_) }
+
   check_speech(said)
   aloud = spoken.aloud(printed)
   said_aloud = if is_sounding_out(said, printed) { "{said}" } else { spoken.aloud(said) }
@@ -233,6 +236,19 @@ fn check_last_attempt(steps: [Step], printed: Str) {
   }
 }
 
+// A word processor may curl a quote either way.
+fn is_quote(c: Char) -> Bool { c is '"' | '“' | '”' }
+
+// Returns what's between the double quotes of a step that has them at both ends.
+fn inside_quotes(typed: Str) -> Str? {
+  var inside = typed
+  if is_quote(try inside.next_char()) and is_quote(try inside.next_back()) {
+    inside.trim()
+  } else {
+    none
+  }
+}
+
 fn split_at_commas(mark: Str) -> List<Str> {
   var parts = List<Str>(), rest: Str? = mark
   while rest is some(text) {
@@ -263,7 +279,7 @@ pub fn parse(mark: Str, printed: Str) -> List<Step> {
         has_corrected = true
         steps.push(:right)
       }
-      said => steps.push(parse_attempt(said, printed))
+      typed => steps.push(parse_attempt(inside_quotes(typed) else typed, printed))
     }
   }
 

@@ -147,3 +147,35 @@ test "an attempt is sounding out exactly when it breaks the word where the print
 expect parse("hor\u{ad}se", each("horse", "hor\u{ad}se")) == [:right]
 
 expect verdict(parse("c-at-", "at")) == :misread
+
+test "an attempt may be in double quotes, straight or curly" {
+  mark = "{each("\"", "“", "”")}{each("house", " house ")}{each("\"", "“", "”")}"
+  expect parse(mark, "horse") == [:wrong(Attempt { said: "house", is_part: false })]
+}
+
+fn steps_or_refusal(mark: Str, printed: Str) -> (List<Step>, Text) {
+  (parse(mark, printed) catch refusal { return ([], refusal.message) }, "")
+}
+
+test "quotes change neither what an attempt counts as, nor why it's refused" {
+  printed = each("horse", "well-fed", "12", "100", "Mr")
+  said = each(
+    ["house", "Horse.", "do not", "I", "h-", "z-", "T-", "h-or-se", "well fed", "mister"][..]
+      + ["twelve", "2,000", "9:30", "21,12", "a hundred", "h-h-horse", "house horse", "HOUSE"]
+      + ["sc", "t", "S.C.", "Rx2", "house T", "STOP", "SKIP", "+big", "--", "a!"]
+  )
+  mark = each("*", "?, *", "*, SC", "*, T", "P, *", "*, *, R")
+  expect steps_or_refusal(mark.replace("*", "“{said}”"), printed)
+    == steps_or_refusal(mark.replace("*", said), printed)
+}
+
+test "a code in quotes is refused" {
+  code = each("SC", "T", "P", "R", "STOP", "SKIP", "-", "?")
+  mark = each(`"*"`, `house, “*”`, `"*", horse`, `"house, *, horse"`).replace("*", code)
+  expect parse(mark, each("horse", code)) fails Refusal { .. }
+}
+
+test "quotes have to go around one whole attempt" {
+  mark = each(`"`, `""`, `"house`, `house”`, `"house".`, `""house""`, `"a" "b"`, `"house, hose"`)
+  expect parse(mark, "horse") fails Refusal { .. }
+}

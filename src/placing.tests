@@ -53,8 +53,10 @@ table Try      | typed: Str {
   wrong        | "zoo"
   wrong_number | "2,000"
   wrong_start  | "z-"
+  quoted       | `"zoo"`
   start        | "<-"
   whole        | "="
+  quoted_whole | "“=”"
   unclear      | "?"
   omitted      | "-"
   repeated     | "R"
@@ -67,8 +69,9 @@ fn steps_of(attempt: Try) -> List<Step> {
   match attempt {
     :wrong | :wrong_number => [:wrong(Attempt { said: attempt.typed, is_part: false })]
     :wrong_start => [:wrong(Attempt { said: attempt.typed, is_part: true })]
+    :quoted => [:wrong(Attempt { said: "zoo", is_part: false })]
     :start => [:started]
-    :whole => [:right]
+    :whole | :quoted_whole => [:right]
     :unclear => [:unclear]
     :omitted => [:omitted]
     :repeated => [:repeated]

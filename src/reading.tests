@@ -38,6 +38,12 @@ test "attempts have to belong to one word" {
 
 expect mistake_in("a[STOP] b[STOP]") == "9: the reading has already stopped"
 expect mistake_in("a[+b, c]") == "1: only SC can follow an insertion, as in [+very big, SC]"
+
+test "quotes make no stop, skip, detail or insertion" {
+  mark = each(`"STOP"`, `“SKIP”`, `"SKIP, SC"`, `"child: Al"`, `"+big"`, `+"big"`)
+  expect parse(each("[*]Go on", "Go[*] on").replace("*", mark)) fails Mistake { .. }
+}
+
 expect mistake_in("a[+]") == "1: \"\" is neither a code nor a spoken word"
 
 test "a skipped line stands in for its words" {
