@@ -114,3 +114,49 @@ test "no report or message depends on how lines are broken" with scenarios {
       == expected
   })
 }
+
+test "a code that's typed as a word is refused with its place" with scenarios {
+  (command, file, place) = each(
+    ("score", "We ran to the shop.[stop] Then we all went home.\n", "r.txt:1:20"),
+    ("parents", "We went out.\nA horse[house, Told, horse] ran by.\n", "r.txt:2:8"),
+    ("score", "A horse[repeat] ran by.\n", "r.txt:1:8"),
+    ("score", "A horse[house, \"T\"] ran by.\n", "r.txt:1:8"),
+  )
+  with_tool(() => {
+    write_file("r.txt", file)
+    outcome = run_command("{command} r.txt")
+    expect outcome.exit_code == 1 and outcome.stdout == ""
+    expect outcome.stderr.starts_with("marks: {place}: ")
+  })
+}
+
+test "such a word is speech if it's quoted, sounded out or the printed word" with scenarios {
+  with_tool(() => {
+    write_file(
+      "r.txt",
+      """
+        The bus stopped["stop"] at the stop[shop, stop].
+        I was cold[“told”, SC], so I skipped[skip-, "skip"] home.
+
+        """,
+    )
+    stdout = """
+      Words             13
+      Errors            2 (rate 1:7)
+      Self-corrections  2 (rate 1:2)
+      Accuracy          84.6%
+      Level             hard
+
+      Line  Errors  Result          Printed  Heard
+         1       1  misread         stopped  stop
+         1       0  self-corrected  stop     shop, stop
+         2       0  self-corrected  cold     told, cold
+         2       1  misread         skipped  (sounded out), skip
+
+      Times  Letter pattern   Printed > heard
+          2  the ending "ed"  stopped > stop, skipped > skip
+
+      """
+    expect run_command("score r.txt") == CommandResult { stdout }
+  })
+}
