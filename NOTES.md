@@ -1,9 +1,9 @@
 # Notes
 
 ## Open questions about the spec
-- **Should `[stop]`, `[Stop]`, `[skip]` and `[told]` be refused?** Here they're speech, as in
-  `shop[stop]` and `cold[told]`. A teacher who meant the code gets one false error, and after a lost
-  stop all the unread words count as right. Refusing them would need another way to write the word.
+- **Should other ways of typing a code be refused too?** Only the words that README.md lists are.
+  `[self corrected]`, `[stop here]`, `[stop...]` and `['stop']` are speech, so each costs an error,
+  and after a lost stop the unread words count as right. The list could be made longer.
 - **Should `marks patterns` notice a file that's named twice?** Here it counts twice, so each slip
   in it looks like a pattern. It could be refused, or counted once.
 
@@ -17,6 +17,8 @@
 6. The accuracy is never overstated, and the level always agrees with the accuracy that's shown.
 7. A mark that can't be understood is refused with its place, and never guessed at or dropped.
 8. A quoted attempt counts exactly as that speech does, and never as a code.
+9. A code that I type as one of the listed words is refused with its place, and never scored as
+   something that the child said.
 
 ## Other rules that a user would notice
 - The default rules are the usual ones for running records, and a rules file changes them.

@@ -166,6 +166,27 @@ pub fn check_speech(said: Str) {
   }
 }
 
+table code_for(word: Str) -> Str? {
+  "stop" or "stopped"    => "[STOP]"
+  "skip" or "skipped"    => "[SKIP]"
+  "told"                 => "T"
+  "prompt" or "prompted" => "P"
+  "repeat" or "repeated" => "R"
+  "self-corrected"       => "SC"
+  else                   => none
+}
+
+// Refuses a step that may be a code typed as a word. A step that's in quotes never is.
+pub fn check_not_code_word(typed: Str) {
+  word = words.with_plain_hyphens(typed.trim_suffix(".").trim()).lower_ascii()
+  if code_for(word) is some(code) {
+    fail Refusal {
+      message: "{typed} may be meant as a code; "
+        + "write {code} for the code, or \"{word}\" in quotes if the child said it",
+    }
+  }
+}
+
 fn is_unfinished(said: Str) -> Bool {
   said.char_list().last() is some(last) and words.is_hyphen(last)
 }
@@ -249,6 +270,19 @@ fn inside_quotes(typed: Str) -> Str? {
   }
 }
 
+// Reads a step that isn't a code. A word that may be meant as one needs quotes, unless it's the
+// printed word after another step, as in stop[shop, stop].
+fn parse_speech(typed: Str, printed: Str, is_first: Bool) -> Step {
+  if inside_quotes(typed) is some(said) { return parse_attempt(said, printed) }
+  step = parse_attempt(typed, printed) catch refusal {
+    check_not_code_word(typed)  // For TOLD, naming the code is the more useful message.
+    fail refusal
+  }
+
+  if is_first or step is not :right { check_not_code_word(typed) }
+  step
+}
+
 fn split_at_commas(mark: Str) -> List<Str> {
   var parts = List<Str>(), rest: Str? = mark
   while rest is some(text) {
@@ -279,7 +313,7 @@ pub fn parse(mark: Str, printed: Str) -> List<Step> {
         has_corrected = true
         steps.push(:right)
       }
-      typed => steps.push(parse_attempt(inside_quotes(typed) else typed, printed))
+      typed => steps.push(parse_speech(typed, printed, is_first: steps.is_empty()))
     }
   }
 

@@ -91,7 +91,7 @@ test "a code with a count isn't taken for speech" {
 }
 
 test "speech that only looks like a code is accepted" {
-  expect on_horse(each("T-", "SC-", "T-shirt", "Tom", "p.m.", "2p", "stop.")) == :misread
+  expect on_horse(each("T-", "SC-", "T-shirt", "Tom", "p.m.", "2p", `"stop."`)) == :misread
   expect on_horse(each("s-c-", "s-c", "c-a-r", "Rex", "disc", "x", "2x")) == :misread
 }
 
@@ -162,7 +162,7 @@ test "quotes change neither what an attempt counts as, nor why it's refused" {
   said = each(
     ["house", "Horse.", "do not", "I", "h-", "z-", "T-", "h-or-se", "well fed", "mister"][..]
       + ["twelve", "2,000", "9:30", "21,12", "a hundred", "h-h-horse", "house horse", "HOUSE"]
-      + ["sc", "t", "S.C.", "Rx2", "house T", "STOP", "SKIP", "+big", "--", "a!"]
+      + ["sc", "t", "S.C.", "Rx2", "house T", "+big", "--", "a!"]
   )
   mark = each("*", "?, *", "*, SC", "*, T", "P, *", "*, *, R")
   expect steps_or_refusal(mark.replace("*", "“{said}”"), printed)

@@ -86,6 +86,11 @@ test "the code is named for a word that's all in capitals" {
   check_refused(each("A horse[house, *]", "A horse[*.]"), word, word.text.upper_ascii())
 }
 
+test "a word that's refused for its capitals names the code on the printed word too" {
+  word = each(Listed.all.filter(word => word != :self_corrected))
+  check_refused("{word.text}[zoo, *]", word, word.text.upper_ascii())
+}
+
 test "a word processor's hyphen doesn't hide a listed word" {
   typed = each("self\u{2010}corrected", "self\u{2011}corrected", "self-cor\u{ad}rected")
   check_refused("A horse[house, *]", :self_corrected, typed)

@@ -262,6 +262,10 @@ fn Parser.add_mark(edit self, mark: Mark) {
 
   @pass_words_before(mark.place)
   text = mark.text.trim()
+  (first, code) = text.cut(',')
+
+  // This comes before the mark's place is checked, since [skip] stands where no attempt could.
+  if text != "STOP" and first.trim() != "SKIP" { attempts.check_not_code_word(first.trim()) }
   if @unread_until is some(end) and mark.place <= end {
     is_after_last_word = @latest_word() is some(word) and word.end <= mark.place
     if not (text == "STOP" and is_after_last_word) {
@@ -273,7 +277,6 @@ fn Parser.add_mark(edit self, mark: Mark) {
 
   @check_place(mark)
   if text == "STOP" { return @stop() }
-  (first, code) = text.cut(',')
   if first.trim() == "SKIP" { return @add_skip(mark, code) }
   if words.cut_outside_numbers(text, ':') is (label, some(value)) {
     return @add_detail(label.trim(), value.trim())

@@ -17,6 +17,18 @@ const soft_hyphen: Char = '\u{ad}'
 // These include no dash.
 pub fn is_hyphen(c: Char) -> Bool { c is '-' | '\u{2010}' | '\u{2011}' or c == soft_hyphen }
 
+// Returns the text as it looks, with every hyphen that a reader can see as -.
+pub fn with_plain_hyphens(text: Str) -> Text {
+  var plain = ""
+  for c in text.chars {
+    if c != soft_hyphen {
+      plain.push_char(if is_hyphen(c) { '-' } else { c })
+    }
+  }
+
+  plain
+}
+
 pub fn is_between_digits(text: Str, at: Size) -> Bool {
   text.bytes.slice(at - 1, at + 2) is some([before, _, after])
     and before.is_digit()
