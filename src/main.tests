@@ -160,3 +160,18 @@ test "such a word is speech if it's quoted, sounded out or the printed word" wit
     expect run_command("score r.txt") == CommandResult { stdout }
   })
 }
+
+const b_and_d_twice = """
+  Times  Letter pattern         Printed > heard
+      2  mixing up "b" and "d"  big > dig, dog > bog
+
+  """
+
+test "a reading that's named twice makes no false pattern" with scenarios {
+  with_tool(() => {
+    write_file("mon.txt", "A big[dig] cat sat[sit].\n")
+    write_file("fri.txt", "My dog[bog] ran.\n")
+    expect run_command("patterns mon.txt fri.txt mon.txt")
+      == CommandResult { stdout: b_and_d_twice }
+  })
+}
