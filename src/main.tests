@@ -175,3 +175,32 @@ test "a reading that's named twice makes no false pattern" with scenarios {
       == CommandResult { stdout: b_and_d_twice }
   })
 }
+
+// The patterns tie, so the report also shows the order that the files were counted in.
+table Saved | path: Str     | marked: Str {
+  monday    | "mon.txt"     | "big[dig] sat[sit]"
+  friday    | "fri.txt"     | "hat[hit] dog[bog]"
+  backup    | "old/mon.txt" | "bad[dad] map[nap]"
+  capital   | "Mon.txt"     | "man[nan]"
+  alias     | "./mon.txt"   | "big[dig] sat[sit]"
+  piped     | "-"           | "bed[ded] mat[nat]"
+}
+
+fn patterns_of(files: [Saved]) -> CommandResult {
+  run_command("patterns {files.map(file => file.path).join(" ")}", input: Saved.piped.marked)
+}
+
+test "each name counts once, at its first place" (first: Saved, rest: List<Saved>) with scenarios {
+  var once = [first].list()
+  for file in rest { once.push_unique(file) }
+  with_tool(() => {
+    for file in Saved.all {
+      if file is not :alias | :piped { write_file(file.path, file.marked) }
+    }
+
+    // With no names or stops, several readings show what they would as one long one.
+    as_one = run_command("patterns -", input: once.map(file => file.marked).join("\n"))
+    expect as_one.exit_code == 0
+    expect patterns_of([first] + rest) == as_one
+  })
+}
