@@ -4,8 +4,6 @@
 - **Should other ways of typing a code be refused too?** Only the words that README.md lists are.
   `[self corrected]`, `[stop here]`, `[stop...]` and `['stop']` are speech, so each costs an error,
   and after a lost stop the unread words count as right. The list could be made longer.
-- **Should `marks patterns` notice a file that's named twice?** Here it counts twice, so each slip
-  in it looks like a pattern. It could be refused, or counted once.
 
 ## Rules that must always hold
 1. Taking the marks out gives me back the printed passage, exactly.
@@ -19,6 +17,7 @@
 8. A quoted attempt counts exactly as that speech does, and never as a code.
 9. A code that I type as one of the listed words is refused with its place, and never scored as
    something that the child said.
+10. Naming a file again changes no letter pattern.
 
 ## Other rules that a user would notice
 - The default rules are the usual ones for running records, and a rules file changes them.

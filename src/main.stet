@@ -69,6 +69,16 @@ fn load<T: Owned>(path: Path?, name: Str, parse: fn(Str) -> T fails Mistake) -> 
 
 fn load_reading(file: cli.FileOrDash) -> Reading { load(file.path(), file.text(), reading.parse) }
 
+// Overlapping wildcards name a file twice, which would make a pattern of each slip in it.
+fn first_of_each_name(files: [cli.FileOrDash]) -> List<cli.FileOrDash> {
+  var names = Set<Text>(), kept = List<cli.FileOrDash>()
+  for file in files {
+    if names.add(file.text()) { kept.push(file) }
+  }
+
+  kept
+}
+
 fn run(options: Options) {
   in_force = if options.rules is some(file) {
     load(file.path(), file.text(), rules.parse)
@@ -80,7 +90,7 @@ fn run(options: Options) {
     :score(file) => report.write(load_reading(file), in_force)
     :parents(file) => parents.write(load_reading(file), in_force)
     :patterns(files) => {
-      sightings = files.flat_map(file => {
+      sightings = first_of_each_name(files).flat_map(file => {
         score = scoring.score(load_reading(file).events, in_force)
         patterns.sightings(score.findings, in_force)
       })

@@ -9,7 +9,7 @@ grep -q '^Words  *1000000$' out
 grep -q '^Accuracy  *90.0%$' out
 "$PROGRAM" parents long > out
 grep -q "100,000 mistakes" out
-"$PROGRAM" patterns long long | grep -q '^400000  mixing up "b" and "d"'
+"$PROGRAM" patterns long ./long long | grep -q '^400000  mixing up "b" and "d"'
 sed 's/\[[^]]*\]//g' long > printed
 "$PROGRAM" passage long | cmp - printed
 
