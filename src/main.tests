@@ -204,3 +204,11 @@ test "each name counts once, at its first place" (first: Saved, rest: List<Saved
     expect patterns_of([first] + rest) == as_one
   })
 }
+
+test "help with an insertion is refused with its place" with scenarios {
+  with_tool(() => {
+    write_file("r.txt", "We had a[+big, P] boat.\n")
+    stderr = "marks: r.txt:1:9: only SC can follow an insertion, as in [+very big, SC]\n"
+    expect run_command("score r.txt") == CommandResult { exit_code: 1, stderr }
+  })
+}
