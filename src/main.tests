@@ -212,3 +212,10 @@ test "help with an insertion is refused with its place" with scenarios {
     expect run_command("score r.txt") == CommandResult { exit_code: 1, stderr }
   })
 }
+
+test "patterns goes by every wrong attempt at a word" with scenarios {
+  with_tool(() => {
+    write_file("r.txt", "The big[pig, dig] dog[dot, bog] ran.\n")
+    expect run_command("patterns r.txt") == CommandResult { stdout: b_and_d_twice }
+  })
+}

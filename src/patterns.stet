@@ -18,6 +18,13 @@ pub type Sighting { confusion: Confusion, example: Example }
 
 // Self-corrected attempts count, since they show the same trouble.
 fn examples_in(word: Word) -> Map<Confusion, Example> {
+  // No wrong attempt is passed over, however many there are and whatever comes between them.
+  claim every step in word.steps {
+    if step is :wrong(attempt) {
+      every confusion in confusions.in_attempt(word.printed, attempt) { result.has(confusion) }
+    }
+  }
+
   var found = Map<Confusion, Example>()
   for step in word.steps {
     :wrong(attempt) = step else continue

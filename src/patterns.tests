@@ -58,3 +58,45 @@ expect patterns_in("trees[tree] bees[bee]") == `2 the ending "s": trees/tree bee
 expect patterns_in("cried[cry] needed[need]") == `2 the ending "ed": cried/cry needed/need`
 
 expect patterns_in("can't[can] won't[won]") == `2 leaving out "t": can't/can won't/won`
+
+// Steps at the word "basket", and the confusions that each shows.
+table AtBasket | typed: Str | shows: Str {
+  b_for_d      | "dasket"   | `mixing up "b" and "d"`
+  vowel        | "bisket"   | `mixing up "a" and "i"`
+  two_at_once  | "daskep"   | `mixing up "b" and "d"; mixing up "p" and "t"`
+  quoted       | `"baket"`  | `leaving out "s"`
+  false_start  | "p-"       | `mixing up "b" and "p"`
+  ending       | "baskets"  | `the ending "s"`
+  order        | "bakset"   | "reading letters in the wrong order"
+  guess        | "hoop"     | ""
+  good_start   | "bas-"     | ""
+  right        | "basket"   | ""
+  corrected    | "SC"       | ""
+  unclear      | "?"        | ""
+  omitted      | "-"        | ""
+  repeated     | "R"        | ""
+  told         | "T"        | ""
+  prompted     | "P, ?"     | ""
+}
+
+test "each confusion in any attempt is sighted, once for each place" (
+  places: List<List<AtBasket>>,
+) {
+  var file = "", expected = List<Text>()
+  for steps in places.filter(steps => not steps.is_empty()) {
+    file += "basket[{steps.map(step => step.typed).join(", ")}] "
+    var shown = Set<Text>()
+    for step in steps.filter(step => step.shows != "") {
+      for confusion in step.shows.split_text("; ") {
+        if shown.add(confusion) {
+          expected.push("{confusion} in {step.typed.replace("\"", "")}")
+        }
+      }
+    }
+  }
+
+  findings = scoring.score(reading.parse(file).events, Rules {}).findings
+  expect sightings(findings, Rules {})
+      .map(seen => "{describe(seen.confusion)} in {seen.example.said}")
+    == expected
+}
