@@ -71,15 +71,37 @@ fn load_reading(file: cli.FileOrDash) -> Reading { load(file.path(), file.text()
 
 // Overlapping wildcards name a file twice, which would make a pattern of each slip in it.
 fn first_of_each_name(files: [cli.FileOrDash]) -> List<cli.FileOrDash> {
+  // No name is lost, and none is left twice.
+  claim every file in files {
+    any other in result { other.text() == file.text() }
+  }
+
+  claim every at, file in result {
+    every before in 0..at { result[before].text() != file.text() }
+  }
+
   var names = Set<Text>(), kept = List<cli.FileOrDash>()
   for file in files {
+    invariant every name in names {
+      any other in kept { other.text() == name }
+    }
+
     if names.add(file.text()) { kept.push(file) }
   }
 
   kept
 }
 
+spec fn was_read(file: cli.FileOrDash) -> Bool {
+  any load_reading(loaded) returned _ { loaded.text() == file.text() }
+}
+
 fn run(options: Options) {
+  // The patterns are never given with a named file left unread.
+  claim if succeeds and options.command is :patterns(files) {
+    every file in files { was_read(file) }
+  }
+
   in_force = if options.rules is some(file) {
     load(file.path(), file.text(), rules.parse)
   } else {
@@ -90,10 +112,14 @@ fn run(options: Options) {
     :score(file) => report.write(load_reading(file), in_force)
     :parents(file) => parents.write(load_reading(file), in_force)
     :patterns(files) => {
-      sightings = first_of_each_name(files).flat_map(file => {
+      once = first_of_each_name(files)
+      var sightings = List<patterns.Sighting>()
+      for at, file in once {
+        invariant every done in once[..at] { was_read(done) }
+
         score = scoring.score(load_reading(file).events, in_force)
-        patterns.sightings(score.findings, in_force)
-      })
+        sightings.append(patterns.sightings(score.findings, in_force))
+      }
 
       report.patterns_table(sightings)
     }

@@ -219,3 +219,29 @@ test "patterns goes by every wrong attempt at a word" with scenarios {
     expect run_command("patterns r.txt") == CommandResult { stdout: b_and_d_twice }
   })
 }
+
+test "patterns covers a third file" with scenarios {
+  with_tool(() => {
+    write_file("mon.txt", "A big[dig] cat.\n")
+    write_file("wed.txt", "The hen sat[sit].\n")
+    write_file("fri.txt", "My dog[bog] ran.\n")
+    expect run_command("patterns mon.txt wed.txt fri.txt")
+      == CommandResult { stdout: b_and_d_twice }
+  })
+}
+
+test "patterns counts each of many files, and stops at a bad one in any place" with scenarios {
+  count = each(3, 4, 12)
+  odd_one = each(0..count)
+  command = "patterns {List.filled_by(count, at => "{at}.txt").join(" ")}"
+  with_tool(() => {
+    for at in 0..count { write_file("{at}.txt", "big[dig]") }
+    write_file("{odd_one}.txt", "No slips.")
+    expect run_command(command).stdout.contains(" {count - 1}  mixing up")
+
+    write_file("{odd_one}.txt", "Go[stop]")
+    refused = run_command(command)
+    expect refused.exit_code == 1 and refused.stdout == ""
+    expect refused.stderr.starts_with("marks: {odd_one}.txt:1:3: ")
+  })
+}

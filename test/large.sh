@@ -23,3 +23,7 @@ awk 'BEGIN {
 }' > wide
 "$PROGRAM" score wide > out
 test "$(wc -c < out)" -lt 1000000
+
+# Each of 2,000 files counts once, though the wildcards name most of them twice.
+for n in $(seq 2000); do echo 'A big[dig] cat.' > "leo$n"; done
+"$PROGRAM" patterns leo1* leo* leo*[02468] | grep -q '^ 2000  mixing up "b" and "d"'
