@@ -4,6 +4,8 @@
 - **Should other ways of typing a code be refused too?** Only the words that README.md lists are.
   `[self corrected]`, `[stop here]`, `[stop...]` and `['stop']` are speech, so each costs an error,
   and after a lost stop the unread words count as right. The list could be made longer.
+- **Should "told" need quotes even where it's the printed word?** `told[tolled, told]` is a
+  self-correction, as `stop[shop, stop]` is. A teacher who meant T there gets no warning.
 
 ## Rules that must always hold
 1. Taking the marks out gives me back the printed passage, exactly.
