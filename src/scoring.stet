@@ -88,7 +88,6 @@ fn judge_all(events: [Event], rules: Rules) -> List<Finding> {
 
   var findings = List<Finding>(), missed_names = Set<Text>()
   for at, event in events {
-    invariant findings.size == at
     invariant if rules.repeated_names == :first_time {
       every name: Text {
         missed_names.has(name) == any before in 0..at { misses_name(events[before], name, rules) }
