@@ -1,17 +1,18 @@
 # Notes
 
 ## Open questions about the spec
-- **Should other ways of typing a code be refused too?** Only the words that README.md lists are.
-  `[self corrected]`, `[stop here]`, `[stop...]` and `['stop']` are speech, so each costs an error,
-  and after a lost stop the unread words count as right. The list could be made longer.
-- **Should "told" need quotes even where it's the printed word?** `told[tolled, told]` is a
-  self-correction, as `stop[shop, stop]` is. A teacher who meant T there gets no warning.
+- **Should a final blend need a vowel before it?** As the ticket words it, "sting" is st and ing, so
+  it's a chance at final blends as well as at starting blends. So is "St.".
+- **Should contractions give chances?** Skills go by the letters alone, so "can't" has a final blend
+  and "I've" a silent e, but so has "we've". They could be left out, as sight words are.
+- **Does adding a letter to a starting blend miss it?** It does now: `stop[strop]` starts with str,
+  which isn't the same blend.
 
 ## Rules that must always hold
 1. Taking the marks out gives me back the printed passage, exactly.
 2. A word that the child corrects unaided is a self-correction, and never also an error. A word
    that I helped with is never a self-correction.
-3. Nothing after the stopping mark changes any score or letter pattern.
+3. Nothing after the stopping mark changes any score, letter pattern or skill's figures.
 4. However many attempts a word takes, it costs at most one error.
 5. Repeated names and skipped lines cost what the school's rules say, and no more.
 6. The accuracy is never overstated, and the level always agrees with the accuracy that's shown.
@@ -19,7 +20,11 @@
 8. A quoted attempt counts exactly as that speech does, and never as a code.
 9. A code that I type as one of the listed words is refused with its place, and never scored as
    something that the child said.
-10. Naming a file again changes no letter pattern.
+10. Naming a file again changes no letter pattern, and no skill's figures.
+11. A word is at most one chance and one miss at a skill, and never a miss without being a chance.
+12. Nothing said after my help at a word changes a skill's figures.
+13. Parents are told to work on a skill only when `phonics` says *teach* for that reading and those
+    rules, with the same figures.
 
 ## Other rules that a user would notice
 - The default rules are the usual ones for running records, and a rules file changes them.
@@ -39,6 +44,10 @@
   `horse[h-h-horse]`. It may have been a stammer, a self-correction or an insertion.
 - A code that's run together with something else, as in `[SC.]`, `[Rx2]` or `[h-T]`, is refused,
   and so is `[s.c.]`. Before a hyphen, as in `[T-]`, the same letters are a sound.
+- Only the code words that README.md lists are refused. `[self corrected]`, `[stop here]`,
+  `[stop...]` and `['stop']` are speech.
+- The printed word needs no quotes after another step, even if it's "told". So `told[tolled, told]`
+  is a self-correction.
 - Quotes go around one whole attempt, with any full stop inside them, and the two needn't be of the
   same kind. A code or an insertion in quotes is refused.
 - `[SC]` with no slip written before it is still a self-correction.
@@ -60,13 +69,23 @@
 - The error rate is one in every so many words, and the self-correction rate is one in every so many
   errors and self-corrections together, each to the nearest whole number.
 - A letter pattern has to come up at two places. Self-corrected attempts count toward it. A guess
-  that shares under half of the word's letters and letter teams doesn't. Parents are shown the three
-  commonest patterns.
+  that shares under half of the word's letters and letter teams doesn't.
+- Parents are shown at most two skills to teach, and then the commonest patterns, up to three points
+  in all. The patterns leave out every attempt at a place that missed a skill shown. The same word
+  at another place still counts.
 - Patterns go by spelling too. The n- of `knee[n-, knee]` counts toward one, and the doubled
   consonant of `hoping[hopping]` doesn't.
 - Punctuation inside a word is no part of a letter pattern, except in the ending 's.
 - A name counts toward the patterns at one place in a reading, and not after it has cost an error,
   unless the school charges for names every time.
+- Apostrophes, hyphens and full stops are no part of a word's letters, so "one's" is a sight word.
+- A word with no vowel, such as Mrs, has no starting blend. Nor has "llama", since a doubled letter
+  is one team. In a try, an accented letter ends a starting blend, so `cream[crème]` keeps it.
+- A word's teams are found from left to right, longest first, as for the patterns. So "watch" has
+  tch and not ch, and "eight" has eigh and not igh.
+- `[SC]` alone is a right try, since the slip wasn't written down. `[R, T]` has no try.
+- Being sent back to a line isn't help at any of its words, so they give chances as usual.
+- A try that only doubles a consonant makes no pattern, but can miss a skill, as `hoped[hopped]` does.
 - A line may end in LF, CR LF, CR or a word processor's line break. A mark on a line of its own is
   refused unless it has LF or CR LF around it.
 - The reports number lines as in the printed passage, and mistakes as in the file.
