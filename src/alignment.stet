@@ -3,7 +3,7 @@
 // h.
 
 // Longer teams come first. A doubled letter is a team too.
-const teams: List<Text> = """
+pub const teams: List<Text> = """
   eigh ough igh tch dge
   ch ck kn ng ph qu sh th wh wr
   ai au aw ay ea ew ey ie oa oi ou ow oy ue

@@ -85,14 +85,9 @@ fn in_column(column: Column) -> List<Confusion> {
   found
 }
 
-// An apostrophe can't be heard.
-fn letters_of(spelling: Str) -> Text {
-  spelling.char_list().filter(words.is_word_char).map(letter => "{letter}").join("")
-}
-
 pub fn in_attempt(word: Str, attempt: Attempt) -> List<Confusion> {
   (word_spelling, attempt_spelling) = (words.spelling(word), words.spelling(attempt.said))
-  (printed, said) = (letters_of(word_spelling), letters_of(attempt_spelling))
+  (printed, said) = (words.letters_of(word_spelling), words.letters_of(attempt_spelling))
   if printed == said { return [] }
 
   printed_units = alignment.units(printed)

@@ -10,7 +10,7 @@ pub fn is_word_char(c: Char) -> Bool {
     or unicode.category(c) is :nonspacing_mark | :spacing_mark
 }
 
-fn is_apostrophe(c: Char) -> Bool { c is '\'' | '’' | 'ʼ' }
+pub fn is_apostrophe(c: Char) -> Bool { c is '\'' | '’' | 'ʼ' }
 
 const soft_hyphen: Char = '\u{ad}'
 
@@ -108,4 +108,9 @@ pub fn breaks(word: Str) -> Set<Int> {
   }
 
   found
+}
+
+// An apostrophe can't be heard.
+pub fn letters_of(spelling: Str) -> Text {
+  spelling.char_list().filter(is_word_char).map(letter => "{letter}").join("")
 }

@@ -1,0 +1,90 @@
+// The phonics skills that a word calls for, and whether an attempt shows them. All of it goes by
+// spelling.
+import ./alignment
+import ./words
+
+pub type Skill = silent_e | starting_blends | final_blends | team(Text)
+
+pub fn Skill.label(self) -> Text {
+  match self {
+    :silent_e => "silent e"
+    :starting_blends => "starting blends"
+    :final_blends => "final blends"
+    :team(team) => team
+  }
+}
+
+const consonants = ascii_set("bcdfghjklmnpqrstvwxz")
+const vowels = ascii_set("aeiouy")
+
+// Returns the vowel before a silent e, as in kite, kites and smiled.
+fn long_vowel(letters: Str) -> u8? {
+  rest = letters.trim_start_chars(consonants).bytes
+  [vowel, consonant, 'e', ..] = rest else return none
+  has_silent_e = vowels.has(vowel)
+    and consonants.has(consonant)
+    and consonant is not 'r' | 'w' | 'x'
+    and rest[3..] is [] | ['s' | 'd']
+  if has_silent_e { vowel } else { none }
+}
+
+fn starting_blend(letters: Str) -> Str? {
+  start = letters[..letters.bytes.skip(0, consonants)]
+  is_blend = 2 <= start.size < letters.size and alignment.units(start).size > 1
+  if is_blend { start } else { none }
+}
+
+const final_blends: [Str] = ["ft", "ld", "lp", "lt", "mp", "nd", "nk", "nt", "sk", "st"]
+
+fn final_blend(letters: Str) -> Str? {
+  stem = letters.strip_suffix("s") else letters.strip_suffix("ed") else letters.trim_suffix("ing")
+  blend = stem.last_bytes(2)
+  if final_blends.has(blend) { blend } else { none }
+}
+
+// A team is listed each time that it occurs.
+fn teams_in(letters: Str) -> List<Text> {
+  alignment.units(letters).filter(unit => unit is "ee" | "oo" or alignment.teams.has(unit))
+}
+
+const sight_words: List<Text> = """
+  the and said you two one come some done gone have give live love could would should
+  """.words()
+  .map(word => "{word}")
+
+fn is_sight_word(letters: Str) -> Bool {
+  [letters, letters.trim_suffix("s"), letters.trim_suffix("d")].any(form => sight_words.has(form))
+}
+
+// This looks at the word as it's printed, since its spelling has ss for ß.
+fn is_from_a_to_z(word: Str) -> Bool {
+  word.char_list()
+    .all(c => c is 'a'..='z' | 'A'..='Z' or words.is_apostrophe(c) or not words.is_word_char(c))
+}
+
+fn letters_in(word: Str) -> Text { words.letters_of(words.spelling(word)) }
+
+// A sight word calls for none, and nor does one with a digit or a letter outside a to z.
+pub fn in_word(printed: Str) -> Set<Skill> {
+  letters = letters_in(printed)
+  var found = Set<Skill>()
+  if not is_from_a_to_z(printed) or is_sight_word(letters) { return found }
+  if long_vowel(letters) is not none { found.add(:silent_e) }
+  if starting_blend(letters) is not none { found.add(:starting_blends) }
+  if final_blend(letters) is not none { found.add(:final_blends) }
+  for team in teams_in(letters) { found.add(:team(team)) }
+  found
+}
+
+// Whether what was said lacks the part of the printed word that calls for the skill.
+pub fn is_lacking(skill: Skill, printed: Str, said: Str) -> Bool {
+  (meant, heard) = (letters_in(printed), letters_in(said))
+  match skill {
+    :silent_e => long_vowel(heard) != long_vowel(meant)
+    :starting_blends => starting_blend(heard) != starting_blend(meant)
+    :final_blends => final_blend(heard) != final_blend(meant)
+    :team(team) => times_in(heard, team) < times_in(meant, team)
+  }
+}
+
+fn times_in(letters: Str, team: Str) -> Int { alignment.units(letters).count(unit => unit == team) }
