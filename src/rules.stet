@@ -15,6 +15,7 @@ pub data Rules {
   prompts: Cost = :error,
   easy_from: Percent = 95,
   instructional_from: Percent = 90,
+  secure_from: Percent = 80,
 }
 
 // A rules file spells names with spaces.
@@ -52,6 +53,7 @@ fn Rules.set(edit self, name: Str, value: Str) {
     "prompts" => @prompts = parse_cost(value)
     "easy_from" => @easy_from = parse_percent(value)
     "instructional_from" => @instructional_from = parse_percent(value)
+    "secure_from" => @secure_from = parse_percent(value)
     else => fail BadRule { message: "there's no rule \"{spaced(name)}\"; `marks rules` lists them" }
   }
 }
@@ -73,7 +75,7 @@ pub fn parse(file: Str) -> Rules {
     name = normalized(left)
     rules.set(name, normalized(right)) catch bad { fail Mistake { offset, message: bad.message } }
     if not given.add(name) { fail Mistake { offset, message: "this rule is given twice" } }
-    if name.ends_with("_from") { level_offset = offset }
+    if name is "easy_from" | "instructional_from" { level_offset = offset }
   }
 
   if rules.instructional_from > rules.easy_from {
@@ -101,6 +103,9 @@ pub fn write(rules: Rules) -> Text {
     # The accuracy at which each level starts. Anything lower is hard.
     easy from = {rules.easy_from}%
     instructional from = {rules.instructional_from}%
+
+    # The share of chances not missed at which a phonics skill is secure.
+    secure from = {rules.secure_from}%
 
     """
 }

@@ -22,8 +22,17 @@ test "a rule that can't be understood is refused at its line" {
     "easy from = 101",
     "easy from = 94.5",
     "easy from = 89",
+    "secure from = 101%",
+    "secure from = 80.5%",
   )
   expect parse("prompts = error\n{line}\n") fails Mistake { offset: 16, .. }
 }
 
 expect parse("# Ours\rrepeats = error\r") == Rules { repeats: :error }
+
+expect parse("Secure from = 100%") == Rules { secure_from: 100 }
+expect write(Rules {}).lines().has("secure from = 80%")
+
+test "levels that cross are refused at a level's line, and not at secure from" {
+  expect parse("easy from = 89\nsecure from = 70\n") fails Mistake { offset: 0, .. }
+}
