@@ -85,7 +85,8 @@ fn in_column(column: Column) -> List<Confusion> {
   found
 }
 
-pub fn in_attempt(word: Str, attempt: Attempt) -> List<Confusion> {
+// Returns none for a guess that's too unlike the word to show anything.
+pub fn compare(word: Str, attempt: Attempt) -> List<Confusion>? {
   (word_spelling, attempt_spelling) = (words.spelling(word), words.spelling(attempt.said))
   (printed, said) = (words.letters_of(word_spelling), words.letters_of(attempt_spelling))
   if printed == said { return [] }
@@ -109,5 +110,7 @@ pub fn in_attempt(word: Str, attempt: Attempt) -> List<Confusion> {
     alignment.align(printed_units, said_units)
   }
 
-  if is_near_miss(columns) { columns.flat_map(in_column) } else { [] }
+  if is_near_miss(columns) { columns.flat_map(in_column) } else { none }
 }
+
+pub fn in_attempt(word: Str, attempt: Attempt) -> List<Confusion> { compare(word, attempt) else [] }

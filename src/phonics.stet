@@ -1,0 +1,54 @@
+// Counts a child's chances and misses at each phonics skill.
+import ./attempts { Step }
+import ./confusions
+import ./patterns { Example }
+import ./reading { Word }
+import ./scoring { Finding }
+import ./skills { Skill }
+
+// A whole attempt that the child made unaided.
+type Try = right | changed_ending | wrong(Text)
+
+fn as_try(step: Step, printed: Str) -> Try? {
+  match step {
+    :right => :right
+    :wrong(attempt) if not attempt.is_part => {
+      shown = try confusions.compare(printed, attempt)
+      if shown is [:ending(_)] { :changed_ending } else { :wrong(attempt.said) }
+    }
+    :wrong(_) | :unclear | :omitted | :started | :repeated | :told | :prompted => none
+  }
+}
+
+fn tries_at(word: Word) -> List<Try> {
+  if word.steps.all(step => step is :repeated) { return [:right] }
+  help = word.steps.find_where(step => step is :told | :prompted) else word.steps.size
+  word.steps[..help].filter_map(step => as_try(step, word.printed))
+}
+
+// One word's chance at one skill. If it was missed, `miss` is the first try that did so.
+pub data Chance { skill: Skill, miss: Example? }
+
+fn first_miss(skill: Skill, printed: Str, tries: [Try]) -> Example? {
+  for tried in tries {
+    if tried is :wrong(said) and skills.is_lacking(skill, printed, said) {
+      return Example { printed, said }
+    }
+  }
+
+  none
+}
+
+fn chances_at(word: Word) -> List<Chance> {
+  if word.name is not none { return [] }
+  tries = tries_at(word)
+  if tries.is_empty() { return [] }
+  skills.in_word(word.printed)
+    .map(skill => Chance { skill, miss: first_miss(skill, word.printed, tries) })
+}
+
+fn chances_in(finding: Finding) -> List<Chance> {
+  if finding.event is :word(word) { chances_at(word) } else { [] }
+}
+
+pub fn chances(findings: [Finding]) -> List<Chance> { findings.flat_map(chances_in) }
