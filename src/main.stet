@@ -8,10 +8,11 @@ import ./lines
 import ./markup { Mistake }
 import ./parents
 import ./patterns
+import ./phonics
 import ./reading { Reading }
 import ./report
 import ./rules { Rules }
-import ./scoring
+import ./scoring { Finding }
 
 // Scores a teacher's marks on a passage that a child read aloud.
 data Options {
@@ -23,6 +24,7 @@ type Command =
   | score(file: cli.FileOrDash)    // print the figures, and what each mark counted for
   | parents(file: cli.FileOrDash)  // print a plain account for parents
   | patterns(files: Files)         // print the letter patterns that recur over several readings
+  | phonics(files: Files)          // print which phonics skills to teach, over several readings
   | passage(file: cli.FileOrDash)  // print the passage without its marks
   | rules                          // print the rules in force, as a file to edit
 
@@ -37,10 +39,11 @@ spec fn is_in_force(used: Rules) -> Bool {
   }
 }
 
-// No command, now or later, finds a score, a level or letter patterns by any other rules.
+// No command, now or later, finds a score, a level, letter patterns or verdicts by any other rules.
 claim before scoring.score(_, used) { is_in_force(used) }
 claim before figures.level(_, used) { is_in_force(used) }
 claim before patterns.sightings(_, used) { is_in_force(used) }
+claim before phonics.standings(_, used) { is_in_force(used) }
 
 table Problem | exit_code: u8 {
   mistake     | 1
@@ -96,9 +99,26 @@ spec fn was_read(file: cli.FileOrDash) -> Bool {
   any load_reading(loaded) returned _ { loaded.text() == file.text() }
 }
 
+// Scores each reading once, and joins what `find` finds in each.
+fn gather<T: Owned>(
+  files: [cli.FileOrDash],
+  used: Rules,
+  find: fn([Finding]) -> List<T>,
+) -> List<T> {
+  once = first_of_each_name(files)
+  var found = List<T>()
+  for at, file in once {
+    invariant every done in once[..at] { was_read(done) }
+
+    found.append(find(scoring.score(load_reading(file).events, used).findings))
+  }
+
+  found
+}
+
 fn run(options: Options) {
-  // The patterns are never given with a named file left unread.
-  claim if succeeds and options.command is :patterns(files) {
+  // Patterns and skills are never given with a named file left unread.
+  claim if succeeds and options.command is :patterns(files) | :phonics(files) {
     every file in files { was_read(file) }
   }
 
@@ -112,16 +132,12 @@ fn run(options: Options) {
     :score(file) => report.write(load_reading(file), in_force)
     :parents(file) => parents.write(load_reading(file), in_force)
     :patterns(files) => {
-      once = first_of_each_name(files)
-      var sightings = List<patterns.Sighting>()
-      for at, file in once {
-        invariant every done in once[..at] { was_read(done) }
-
-        score = scoring.score(load_reading(file).events, in_force)
-        sightings.append(patterns.sightings(score.findings, in_force))
-      }
-
+      sightings = gather(files, in_force, findings => patterns.sightings(findings, in_force))
       report.patterns_table(sightings)
+    }
+    :phonics(files) => {
+      chances = gather(files, in_force, phonics.chances)
+      report.phonics_table(phonics.standings(chances, in_force))
     }
     :passage(file) => load_reading(file).passage
     :rules => rules.write(in_force)

@@ -75,7 +75,7 @@ fn is_explained(
   })
 }
 
-fn distinct_examples(examples: [Example]) -> List<Example> {
+pub fn distinct_examples(examples: [Example]) -> List<Example> {
   var seen = Set<(Text, Text)>(), kept = List<Example>()
   for example in examples {
     if seen.add((words.spelling(example.printed), words.spelling(example.said))) {

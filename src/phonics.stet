@@ -1,8 +1,9 @@
-// Counts a child's chances and misses at each phonics skill.
+// Counts a child's chances and misses at each phonics skill, and judges which to teach.
 import ./attempts { Step }
 import ./confusions
 import ./patterns { Example }
 import ./reading { Word }
+import ./rules { Rules }
 import ./scoring { Finding }
 import ./skills { Skill }
 
@@ -52,3 +53,50 @@ fn chances_in(finding: Finding) -> List<Chance> {
 }
 
 pub fn chances(findings: [Finding]) -> List<Chance> { findings.flat_map(chances_in) }
+
+// These are in the order that they're reported.
+pub type Verdict = teach | unsure | secure
+
+const min_chances_to_be_secure = 5
+const min_misses_to_teach = 2
+
+fn verdict(missed: Size, chances: Size, rules: Rules) -> Verdict {
+  if 100 * (chances - missed) >= rules.secure_from * chances {
+    if chances >= min_chances_to_be_secure { :secure } else { :unsure }
+  } else {
+    if missed >= min_misses_to_teach { :teach } else { :unsure }
+  }
+}
+
+// How a child did at one skill. No two examples are the same.
+pub data Standing {
+  skill: Skill,
+  missed: Size,
+  chances: Size,
+  verdict: Verdict,
+  examples: List<Example>,
+}
+
+fn standing(skill: Skill, all: [Chance], rules: Rules) -> Standing {
+  count = all.count(chance => chance.skill == skill)
+  misses = all.filter_map(chance => if chance.skill == skill { chance.miss } else { none })
+  Standing {
+    skill,
+    missed: misses.size,
+    chances: count,
+    verdict: verdict(misses.size, count, rules),
+    examples: patterns.distinct_examples(misses),
+  }
+}
+
+// Returns the skills that are secure or were missed, with the most pressing first. The chances may
+// come from several readings.
+pub fn standings(all: [Chance], rules: Rules) -> List<Standing> {
+  var met = Set<Skill>()
+  for chance in all { met.add(chance.skill) }
+
+  met
+    .map(skill => standing(skill, all, rules))
+    .filter(row => row.verdict == :secure or row.missed > 0)
+    .sorted_by(row => (Int(row.verdict), -row.missed, row.skill.label()))
+}

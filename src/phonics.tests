@@ -1,5 +1,3 @@
-import ./rules { Rules }
-
 fn chances_for(file: Str, rules: Rules = Rules {}) -> List<Chance> {
   chances(scoring.score(reading.parse(file).events, rules).findings)
 }
@@ -51,4 +49,29 @@ test listed {
 test "a listed name gives no chance, whatever the rules" (rules: Rules) {
   expect chances_for("[names: Rose]\nRose Rose[Ross] Rose's[Ross] rose", rules)
     == [Chance { skill: :silent_e, miss: none }]
+}
+
+test verdict {
+  0, 4, Rules {}                    => :unsure
+  0, 5, Rules {}                    => :secure
+  1, 5, Rules {}                    => :secure
+  1, 1, Rules {}                    => :unsure
+  2, 2, Rules {}                    => :teach
+  2, 9, Rules {}                    => :teach
+  2, 10, Rules {}                   => :secure
+  201, 1000, Rules {}               => :teach
+  2, 4, Rules { secure_from: 50 }   => :unsure
+  1, 99, Rules { secure_from: 100 } => :unsure
+  5, 5, Rules { secure_from: 0 }    => :secure
+}
+
+test "skills are in order of verdict, then of misses, then of the alphabet" {
+  file = "with[wiv] ship[sip] ".repeat(2)
+    + "kite[kit] went[wet] ".repeat(3)
+    + "duck[dug] rain[ran] moon "
+    + "flag[fag] flag ".repeat(4)
+    + "flag ".repeat(12)
+    + "feet boat ".repeat(5)
+  expect standings(chances_for(file), Rules {}).map(row => row.skill.label()).join(", ")
+    == "final blends, silent e, sh, th, ai, ck, starting blends, ee, oa"
 }

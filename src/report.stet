@@ -2,7 +2,8 @@
 import unicode
 import ./attempts { Step, Verdict }
 import ./figures
-import ./patterns { Sighting }
+import ./patterns { Example, Sighting }
+import ./phonics { Standing }
 import ./reading { Detail, Reading }
 import ./rules { Rules }
 import ./scoring { Finding, Score }
@@ -100,19 +101,35 @@ fn summary(reading: Reading, score: Score, rules: Rules) -> Text {
   unicode.format_table(rows, [])
 }
 
+fn examples_cell(examples: [Example]) -> Text {
+  var shown =
+    examples.first_items(examples_shown).map(example => "{example.printed} > {example.said}")
+  if examples.size > examples_shown { shown.push("...") }
+  shown.join(", ")
+}
+
 // The sightings may come from several readings.
 pub fn patterns_table(sightings: [Sighting]) -> Text {
   found = patterns.find(sightings)
   if found.is_empty() { return "No letter pattern caused trouble more than once.\n" }
   var rows: List<List<Text>> = [["Times", "Letter pattern", "Printed > heard"]]
   for pattern in found {
-    var examples = pattern.examples.first_items(examples_shown)
-      .map(example => "{example.printed} > {example.said}")
-    if pattern.examples.size > examples_shown { examples.push("...") }
-    rows.push(["{pattern.times}", patterns.describe(pattern.confusion), examples.join(", ")])
+    examples = examples_cell(pattern.examples)
+    rows.push(["{pattern.times}", patterns.describe(pattern.confusion), examples])
   }
 
   unicode.format_table(rows, [:right])
+}
+
+pub fn phonics_table(standings: [Standing]) -> Text {
+  if standings.is_empty() { return "No skill can be judged yet.\n" }
+  var rows: List<List<Text>> = [["Missed", "Chances", "Verdict", "Skill", "Printed > heard"]]
+  for row in standings {
+    examples = examples_cell(row.examples)
+    rows.push(["{row.missed}", "{row.chances}", row.verdict.name, row.skill.label(), examples])
+  }
+
+  unicode.format_table(rows, [:right, :right])
 }
 
 pub fn write(reading: Reading, rules: Rules) -> Text {

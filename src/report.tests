@@ -35,3 +35,13 @@ test "a long list of examples is cut short" {
   report = report_on("big[dig] bad[dad] bog[dog] bay[day] bid[did]")
   expect report.ends_with("big > dig, bad > dad, bog > dog, bay > day, ...\n")
 }
+
+test "a skill's examples are each shown once, and cut short" {
+  file = "made[mad] Made[Mad] kite[bite, kit, kat] rope[rop] cute[cut] pine[pin]"
+  findings = scoring.score(reading.parse(file).events, Rules {}).findings
+  expect phonics_table(phonics.standings(phonics.chances(findings), Rules {})) == """
+    Missed  Chances  Verdict  Skill     Printed > heard
+         6        6  teach    silent e  made > mad, kite > kit, rope > rop, cute > cut, ...
+
+    """
+}
