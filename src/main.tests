@@ -348,3 +348,68 @@ test "phonics prints nothing if the rules, a file or the command line is wrong" 
     expect run_command("phonics").exit_code == 2
   })
 }
+
+test "parents hear of two skills, and then of a pattern in other words" with scenarios {
+  with_tool(() => {
+    write_file(
+      "r.txt",
+      """
+        [child: Leo]
+        A big[dig] dog[bog] came[cam] to the lake[lack] and ate[at] a bone.
+        A fish[fis] hid in a shop[sop].
+
+        """,
+    )
+    stdout = """
+      Leo read aloud.
+
+      We scored 17 words and counted 7 mistakes. That's an accuracy of 58.8%,
+      or about 58 words right in every 100. This passage is too hard to read
+      alone for now, so it's one to share.
+
+      The mistakes that we counted
+      - Leo misread 7 words (such as "dig" for "big").
+
+      When you read together
+      - Work on words where a silent "e" makes the vowel say its name. Leo
+        slipped on 3 of 4, as in "cam" for "came" and "lack" for "lake".
+      - Work on words with "sh". Leo slipped on 2 of 2, as in "fis" for "fish"
+        and "sop" for "shop".
+      - Watch for mixing up "b" and "d". This came up twice, as in "dig" for
+        "big" and "bog" for "dog".
+
+      """
+    expect run_command("parents r.txt") == CommandResult { stdout }
+  })
+}
+
+test "parents hear of blends in plain words" with scenarios {
+  with_tool(() => {
+    write_file(
+      "r.txt",
+      """
+        A frog[fog] and a crab[cab] slid[sid] in a pond[pod].
+        It went[wet] up a hill, and had a drink.
+
+        """,
+    )
+    stdout = """
+      Your child read aloud.
+
+      We scored 18 words and counted 5 mistakes. That's an accuracy of 72.2%,
+      or about 72 words right in every 100. This passage is too hard to read
+      alone for now, so it's one to share.
+
+      The mistakes that we counted
+      - Your child misread 5 words (such as "fog" for "frog").
+
+      When you read together
+      - Work on words that start with two or three consonant sounds. Your
+        child slipped on 3 of 4, as in "fog" for "frog" and "cab" for "crab".
+      - Work on words that end with two consonant sounds. Your child slipped
+        on 2 of 3, as in "pod" for "pond" and "wet" for "went".
+
+      """
+    expect run_command("parents r.txt") == CommandResult { stdout }
+  })
+}

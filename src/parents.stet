@@ -3,13 +3,16 @@ import unicode
 import unicode/wrapping
 import ./attempts { Verdict }
 import ./figures { Level }
-import ./patterns
+import ./patterns { Example }
+import ./phonics { Standing }
 import ./reading { Reading }
 import ./rules { Rules }
 import ./scoring { Finding, Score }
+import ./skills { Skill }
 
 const page_columns = 72
-const patterns_shown = 3
+const practice_points = 3
+const skills_shown = 2
 const examples_shown = 2
 
 fn wrap(text: Str, columns: Int) -> List<Text> {
@@ -168,13 +171,44 @@ fn praise(findings: [Finding], child: Str) -> List<Text> {
   ]
 }
 
-fn practice(findings: [Finding], rules: Rules) -> List<Text> {
-  patterns.find(patterns.sightings(findings, rules)).first_items(patterns_shown).map(pattern => {
-    examples = pattern.examples.first_items(examples_shown)
-      .map(example => "\"{example.said}\" for \"{example.printed}\"")
-    "Watch for {patterns.describe(pattern.confusion)}. "
-      + "This came up {times(pattern.times)}, as in {examples.join(" and ")}."
-  })
+fn as_in(examples: [Example]) -> Text {
+  quoted = examples.first_items(examples_shown)
+    .map(example => "\"{example.said}\" for \"{example.printed}\"")
+  "as in {quoted.join(" and ")}"
+}
+
+fn words_with(skill: Skill) -> Text {
+  match skill {
+    :silent_e => `words where a silent "e" makes the vowel say its name`
+    :starting_blends => "words that start with two or three consonant sounds"
+    :final_blends => "words that end with two consonant sounds"
+    :team(team) => "words with \"{team}\""
+  }
+}
+
+fn work_on(standing: Standing, child: Str) -> Text {
+  "Work on {words_with(standing.skill)}. "
+    + "{child} slipped on {standing.missed} of {standing.chances}, {as_in(standing.examples)}."
+}
+
+fn skills_to_teach(findings: [Finding], rules: Rules) -> List<Standing> {
+  phonics.standings(phonics.chances(findings), rules)
+    .filter(standing => standing.verdict == :teach)
+    .first_items(skills_shown)
+}
+
+// A word that missed one of the skills shown is left out of the patterns, or parents would hear of
+// its slip twice.
+fn practice(shown: [Standing], marked: [Finding], child: Str, rules: Rules) -> List<Text> {
+  others = marked.filter(finding => not shown.any(row => phonics.misses(finding, row.skill)))
+  to_watch = patterns.find(patterns.sightings(others, rules))
+    .first_items(practice_points - shown.size)
+    .map(pattern => {
+      "Watch for {patterns.describe(pattern.confusion)}. "
+        + "This came up {times(pattern.times)}, {as_in(pattern.examples)}."
+    })
+
+  shown.map(standing => work_on(standing, child)) + to_watch
 }
 
 pub fn write(reading: Reading, rules: Rules) -> Text {
@@ -186,11 +220,12 @@ pub fn write(reading: Reading, rules: Rules) -> Text {
   score = scoring.score(reading.events, rules)
   child = reading.details.get(:child) else "Your child"
   marked = score.findings.filter(finding => finding.verdict != :right)
+  to_teach = skills_to_teach(score.findings, rules)
   paragraph(opening(reading, child))
     + "\n"
     + paragraph(outcome(score, rules))
     + section("What went well", praise(marked, child))
     + section("The mistakes that we counted", counted(tallies(marked), child))
     + section("What we didn't count as a mistake", not_counted(marked, child))
-    + section("When you read together", practice(marked, rules))
+    + section("When you read together", practice(to_teach, marked, child, rules))
 }

@@ -34,3 +34,45 @@ test "parents are shown the three commonest patterns, with two examples of each"
       + `3 times, as in "ask" for "asked" and "jump" for "jumped".`
   )
 }
+
+// Returns the first sentence of each point under "When you read together".
+fn advised(file: Str, rules: Rules = Rules {}) -> Text {
+  points = account(file, rules).cut_text("When you read together - ").1 else ""
+  points.split_text(" - ").map(point => point.cut('.').0).join("; ")
+}
+
+const th_twice = "with[wit] bath[bat] "
+const b_and_d_twice = "big[dig] dog[bog] "
+
+test "parents are shown two skills at most, and three points in all" {
+  order_twice = "was[saw] on[no] "
+  expect advised(th_twice + b_and_d_twice + order_twice + "cap[cup] bag[bug]")
+    == `Work on words with "th"; Watch for mixing up "b" and "d"; `
+      + "Watch for reading letters in the wrong order"
+
+  // The third skill isn't shown, so its words still make a pattern.
+  expect advised("ship[sip] shop[sop] chip[hip] chop[hop] " + th_twice + order_twice)
+    == `Work on words with "ch"; Work on words with "sh"; Watch for mixing up "t" and "th"`
+}
+
+test "no attempt at a word that missed a skill shown makes a pattern" {
+  expect advised("with[wit] baths[{each("dats", "daths, bats", "bats, P, daths")}] big[dig]")
+    == `Work on words with "th"`
+}
+
+test "the same word makes a pattern at a place where it missed nothing" {
+  expect advised(th_twice + "bath[dath] big[dig]")
+    == `Work on words with "th"; Watch for mixing up "b" and "d"`
+}
+
+test "words that were read right count toward a skill's verdict, by the school's rules" {
+  file = th_twice + "this ".repeat(8)
+  expect advised(file) == `Watch for mixing up "t" and "th"`
+  expect account(file, Rules { secure_from: 81 }).ends_with(
+    `together - Work on words with "th". Your child slipped on 2 of 10, `
+      + `as in "wit" for "with" and "bat" for "bath".`
+  )
+}
+
+expect advised("with[wit] bath[dat] big[dig]") == ""  // "dat" is only a guess.
+expect account("ship[sip] Ship[sip]").ends_with(`slipped on 2 of 2, as in "sip" for "ship".`)

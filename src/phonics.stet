@@ -54,6 +54,10 @@ fn chances_in(finding: Finding) -> List<Chance> {
 
 pub fn chances(findings: [Finding]) -> List<Chance> { findings.flat_map(chances_in) }
 
+pub fn misses(finding: Finding, skill: Skill) -> Bool {
+  chances_in(finding).any(chance => chance.skill == skill and chance.miss is not none)
+}
+
 // These are in the order that they're reported.
 pub type Verdict = teach | unsure | secure
 
@@ -79,13 +83,13 @@ pub data Standing {
 
 fn standing(skill: Skill, all: [Chance], rules: Rules) -> Standing {
   count = all.count(chance => chance.skill == skill)
-  misses = all.filter_map(chance => if chance.skill == skill { chance.miss } else { none })
+  missed = all.filter_map(chance => if chance.skill == skill { chance.miss } else { none })
   Standing {
     skill,
-    missed: misses.size,
+    missed: missed.size,
     chances: count,
-    verdict: verdict(misses.size, count, rules),
-    examples: patterns.distinct_examples(misses),
+    verdict: verdict(missed.size, count, rules),
+    examples: patterns.distinct_examples(missed),
   }
 }
 

@@ -22,8 +22,8 @@ What we didn't count as a mistake
   1 later slip.
 
 When you read together
-- Watch for mixing up "e" and "ea". This came up twice, as in "bench"
-  for "beach" and "mell" for "meal".
+- Work on words with "ea". Maya slipped on 2 of 3, as in "bench" for
+  "beach" and "mell" for "meal".
 - Watch for mixing up "b" and "d". This came up twice, as in "dig" for
   "big" and "bog" for "dog".
 - Watch for the ending "ed". This came up twice, as in "ask" for "asked"
