@@ -171,6 +171,11 @@ pub proof fn no_report_depends_on_what_follows_the_stop(
   require a.events[..stop] == b.events[..stop], identical(a.details, b.details)
   claim report.write(a, used) == report.write(b, used)
   claim parents.write(a, used) == parents.write(b, used)
+  claim if scoring.score(a.events, used) returns first {
+    if scoring.score(b.events, used) returns second {
+      phonics.chances(first.findings) == phonics.chances(second.findings)
+    }
+  }
 
   scoring.nothing_after_the_stop_counts(a.events, b.events, stop, used)
 }

@@ -30,7 +30,15 @@ fn tries_at(word: Word) -> List<Try> {
 // One word's chance at one skill. If it was missed, `miss` is the first try that did so.
 pub data Chance { skill: Skill, miss: Example? }
 
+spec fn is_missed(skill: Skill, printed: Str, tries: [Try]) -> Bool {
+  any tried in tries {
+    tried is :wrong(said) and skills.is_lacking(skill, printed, said)
+  }
+}
+
 fn first_miss(skill: Skill, printed: Str, tries: [Try]) -> Example? {
+  claim (result is not none) == is_missed(skill, printed, tries)
+
   for tried in tries {
     if tried is :wrong(said) and skills.is_lacking(skill, printed, said) {
       return Example { printed, said }
@@ -41,11 +49,35 @@ fn first_miss(skill: Skill, printed: Str, tries: [Try]) -> Example? {
 }
 
 fn chances_at(word: Word) -> List<Chance> {
+  // A word is at most one chance at a skill, however many tries it takes.
+  claim every at, chance in result {
+    every before in 0..at { result[before].skill != chance.skill }
+  }
+
+  // A word with a try is a chance at each of its skills, unless it's a name, and at no others.
+  claim every skill: Skill {
+    result.any(chance => chance.skill == skill)
+      == (word.name is none and tries_at(word).size > 0 and skills.in_word(word.printed).has(skill))
+  }
+
+  // Any try may miss it, and nothing else does.
+  claim every chance in result {
+    (chance.miss is not none) == is_missed(chance.skill, word.printed, tries_at(word))
+  }
+
   if word.name is not none { return [] }
   tries = tries_at(word)
   if tries.is_empty() { return [] }
   skills.in_word(word.printed)
     .map(skill => Chance { skill, miss: first_miss(skill, word.printed, tries) })
+}
+
+// Rule 12: what follows the teacher's help at a word changes none of its chances or misses.
+pub proof fn nothing_after_help_counts(a: Word, b: Word, help: Size) {
+  require help < a.steps.size, help < b.steps.size
+  require a.steps[help] is :told | :prompted, b.steps[help] is :told | :prompted
+  require a.steps[..help] == b.steps[..help], a.printed == b.printed, a.name == b.name
+  claim chances_at(a) == chances_at(b)
 }
 
 fn chances_in(finding: Finding) -> List<Chance> {
@@ -82,6 +114,11 @@ pub data Standing {
 }
 
 fn standing(skill: Skill, all: [Chance], rules: Rules) -> Standing {
+  claim result.skill == skill
+  claim every chance in all {
+    if chance.skill == skill and chance.miss is not none { result.missed > 0 }
+  }
+
   count = all.count(chance => chance.skill == skill)
   missed = all.filter_map(chance => if chance.skill == skill { chance.miss } else { none })
   Standing {
@@ -96,8 +133,31 @@ fn standing(skill: Skill, all: [Chance], rules: Rules) -> Standing {
 // Returns the skills that are secure or were missed, with the most pressing first. The chances may
 // come from several readings.
 pub fn standings(all: [Chance], rules: Rules) -> List<Standing> {
+  claim every row in result {
+    row.chances == all.count(chance => chance.skill == row.skill)
+      and row.missed == all.count(chance => chance.skill == row.skill and chance.miss is not none)
+      and row.missed <= row.chances
+  }
+
+  claim every row in result {
+    is_short = 100 * row.missed > (100 - rules.secure_from) * row.chances
+    (row.verdict is :secure) == (row.chances >= 5 and not is_short)
+      and (row.verdict is :teach) == (row.missed >= 2 and is_short)
+  }
+
+  // No miss goes unreported.
+  claim every chance in all {
+    if chance.miss is not none {
+      any row in result { row.skill == chance.skill }
+    }
+  }
+
   var met = Set<Skill>()
-  for chance in all { met.add(chance.skill) }
+  for at, chance in all {
+    invariant every done in all[..at] { met.has(done.skill) }
+
+    met.add(chance.skill)
+  }
 
   met
     .map(skill => standing(skill, all, rules))
