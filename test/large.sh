@@ -13,6 +13,13 @@ grep -q "100,000 mistakes" out
 sed 's/\[[^]]*\]//g' long > printed
 "$PROGRAM" passage long | cmp - printed
 
+# A million words again, with a miss at two of every three silent e words.
+awk 'BEGIN { for (i = 0; i < 100000; i++) print "We made[mad] a kite[kit] at home, and it went up." }' > kites
+"$PROGRAM" phonics kites > out
+grep -q '^200000   300000  teach    silent e  *made > mad, kite > kit$' out
+grep -q '^     0   100000  secure   final blends$' out
+"$PROGRAM" parents kites | grep -q 'slipped on 200000 of 300000'
+
 # One huge mark mustn't widen all the other rows.
 awk 'BEGIN {
   printf "horse["
@@ -25,5 +32,6 @@ awk 'BEGIN {
 test "$(wc -c < out)" -lt 1000000
 
 # Each of 2,000 files counts once, though the wildcards name most of them twice.
-for n in $(seq 2000); do echo 'A big[dig] cat.' > "leo$n"; done
+for n in $(seq 2000); do echo 'A big[dig] fish[fis].' > "leo$n"; done
 "$PROGRAM" patterns leo1* leo* leo*[02468] | grep -q '^ 2000  mixing up "b" and "d"'
+"$PROGRAM" phonics leo1* leo* leo*[02468] | grep -q '^  2000     2000  teach    sh'
