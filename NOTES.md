@@ -85,7 +85,7 @@
   tch and not ch, and "eight" has eigh and not igh.
 - `[SC]` alone is a right try, since the slip wasn't written down. `[R, T]` has no try.
 - Being sent back to a line isn't help at any of its words, so they give chances as usual.
-- A try that only doubles a consonant makes no pattern, but can miss a skill, as `hoped[hopped]` does.
+- A try that only doubles a consonant makes no pattern, but can miss a skill, as in `hoped[hopped]`.
 - A line may end in LF, CR LF, CR or a word processor's line break. A mark on a line of its own is
   refused unless it has LF or CR LF around it.
 - The reports number lines as in the printed passage, and mistakes as in the file.

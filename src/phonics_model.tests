@@ -69,7 +69,8 @@ fn typed(places: [Place]) -> Text {
 }
 
 fn file_of(session: Session) -> Text {
-  "[names: Jake]\n[SKIP]A thin flake\n{typed(session.read)}Jake[+brave][STOP] {typed(session.unread)}"
+  "[names: Jake]\n[SKIP]A thin flake\n"
+    + "{typed(session.read)}Jake[+brave][STOP] {typed(session.unread)}"
 }
 
 data Figures { label: Text, missed: Int = 0, chances: Int = 0, examples: List<Printed> = [] }
