@@ -1,12 +1,10 @@
 # Notes
 
 ## Open questions about the spec
-- **Should a final blend need a vowel before it?** As the ticket words it, "sting" is st and ing, so
-  it's a chance at final blends as well as at starting blends. So is "St.".
-- **Should contractions give chances?** Skills go by the letters alone, so "can't" has a final blend
-  and "I've" a silent e, but so has "we've". They could be left out, as sight words are.
-- **Does adding a letter to a starting blend miss it?** It does now: `stop[strop]` starts with str,
-  which isn't the same blend.
+- **Should a self-correction that was sounded out cost an error?** With `sounding out = error`, the
+  ticket's words would charge for `horse[house, h-, horse]` and `horse[h-, SC]`. But SPEC.md and
+  rule 2 say that a self-correction is never also an error, so they stay self-corrections and cost
+  nothing. That makes them cheaper than `horse[h-, horse]`, which has no slip.
 
 ## Rules that must always hold
 1. Taking the marks out gives me back the printed passage, exactly.
@@ -25,6 +23,9 @@
 12. Nothing said after my help at a word changes a skill's figures.
 13. Parents are told to work on a skill only when `phonics` says *teach* for that reading and those
     rules, with the same figures.
+14. Counting sounding out never raises the accuracy, and changes no letter pattern or skill's
+    figures.
+15. The mistakes that are listed for parents add up to the score's total.
 
 ## Other rules that a user would notice
 - The default rules are the usual ones for running records, and a rules file changes them.
@@ -65,6 +66,11 @@
   being sent back to a line costs nothing either. Otherwise that costs what a prompt does.
 - If repeats are errors, a word costs one however often it's repeated, and none if it was
   self-corrected.
+- If sounding out is an error, a word costs one when it was sounded out before it was first said
+  right, unless it's a listed name or a self-correction. A word that already costs an error keeps
+  its result, but a prompt or a repeat that costs nothing gives way to *sounded out*.
+- Wrong sounds are sounding out too, so where prompts are free, `cow[g-, P, cow]` is *sounded out*.
+  `R` isn't saying the word right, so `cow[R, c-, cow]` is too.
 - Accuracy doesn't go below 0%. A reading with no words has no accuracy and no level.
 - The error rate is one in every so many words, and the self-correction rate is one in every so many
   errors and self-corrections together, each to the nearest whole number.
@@ -81,6 +87,11 @@
 - Apostrophes, hyphens and full stops are no part of a word's letters, so "one's" is a sight word.
 - A word with no vowel, such as Mrs, has no starting blend. Nor has "llama", since a doubled letter
   is one team. In a try, an accented letter ends a starting blend, so `cream[crème]` keeps it.
+- A final blend needs a vowel somewhere before it, in a try too, so `resting[sting]` misses it. In a
+  try, an accented letter will do as that vowel.
+- Adding a letter to a starting blend misses it, as in `stop[strop]`.
+- A word with an apostrophe between two letters, other than that of a final 's, gives no chances. So
+  "o'clock" gives none, and "that's" does. A try may still have one, as in `went[won't]`.
 - A word's teams are found from left to right, longest first, as for the patterns. So "watch" has
   tch and not ch, and "eight" has eigh and not igh.
 - `[SC]` alone is a right try, since the slip wasn't written down. `[R, T]` has no try.
