@@ -15,11 +15,12 @@ table Printed | skills: Str | close: Str | form: Str  | slip: Str | lacks: Str {
   church      | "ch ur"     | "churchy"  | "churches" | "churt"   | "ch"
   thanked     | "fi th"     | "thunked"  | "thank"    | "tacked"  | "fi th"
   shine       | "si sh"     | "shide"    | "shining"  | "sin"     | "si sh"
+  sting       | "st ng"     | "stung"    | "stings"   | "sing"    | "st"
   comes       | ""          | "cones"    | "coming"   | "coms"    | ""
   jake        | ""          | "jade"     | "jakes"    | "jak"     | ""
 }
 
-const labels: [Str] = ["ch", "final blends", "sh", "silent e", "starting blends", "th", "ur"]
+const labels: [Str] = ["ch", "final blends", "ng", "sh", "silent e", "starting blends", "th", "ur"]
 
 type Step =
   | right

@@ -36,10 +36,13 @@ fn starting_blend(letters: Str) -> Str? {
 
 const final_blends: [Str] = ["ft", "ld", "lp", "lt", "mp", "nd", "nk", "nt", "sk", "st"]
 
+// Only a try can have a letter outside a to z, which is most likely a vowel with an accent.
+fn may_be_vowel(byte: u8) -> Bool { vowels.has(byte) or byte > 0x7f }
+
 fn final_blend(letters: Str) -> Str? {
   stem = letters.strip_suffix("s") else letters.strip_suffix("ed") else letters.trim_suffix("ing")
   blend = stem.last_bytes(2)
-  if final_blends.has(blend) { blend } else { none }
+  if final_blends.has(blend) and stem.bytes.any(may_be_vowel) { blend } else { none }
 }
 
 // A team is listed each time that it occurs.

@@ -26,6 +26,11 @@ test "a final blend may be followed by one of three endings" {
   expect not has_skill("ba{blend}{each("e", "es", "er", "y", "ings", "ss")}", :final_blends)
 }
 
+test "a final blend needs a vowel somewhere before it" {
+  expect not has_skill(each("sting", "St.", "Sts", "sked", "psst", "Ltd"), :final_blends)
+  expect has_skill(each("ant", "first", "angst", "myst", "stinting", "OLD"), :final_blends)
+}
+
 expect called_for(each("milk", "kept", "act", "a", "s", "ed")) == ""
 
 test "every team is a skill, but of doubled letters only ee and oo" {
@@ -43,7 +48,7 @@ test called_for {
   "can't"    => "final blends"
   "canʼt"    => "final blends"
   "well-fed" => ""
-  "sting"    => "starting blends, final blends, ng"
+  "sting"    => "starting blends, ng"
 }
 
 test "a sight word calls for no skill, even with s or d added" {
@@ -79,6 +84,9 @@ test lacked {
   "cream", "crème"   => "ea"
   "went", "bents"    => ""
   "went", "wend"     => "final blends"
+  "resting", "sting" => "final blends"
+  "tent", "tnt"      => "final blends"
+  "tent", "tént"     => ""
   "hand", "and"      => ""
   "fish", "shif"     => ""
   "ship", "shish"    => ""
