@@ -413,3 +413,24 @@ test "parents hear of blends in plain words" with scenarios {
     expect run_command("parents r.txt") == CommandResult { stdout }
   })
 }
+
+test "contractions give no chances, and a final blend needs a vowel" with scenarios {
+  with_tool(() => {
+    write_file(
+      "r.txt",
+      """
+        A bee can sting[sing]. I don't[do not] and can't[cannot] stop[strop] it.
+        We've[we] got the snake's[snack's] tent[ten].
+
+        """,
+    )
+    stdout = """
+      Missed  Chances  Verdict  Skill            Printed > heard
+           2        3  teach    starting blends  sting > sing, stop > strop
+           1        1  unsure   final blends     tent > ten
+           1        1  unsure   silent e         snake's > snack's
+
+      """
+    expect run_command("phonics r.txt") == CommandResult { stdout }
+  })
+}

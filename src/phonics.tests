@@ -38,7 +38,8 @@ test listed {
   "jumping[jump]"             => "final blends, ng"
   "hoped[hopped]"             => "silent e: hopped"
   "from[form]"                => "starting blends: form"
-  "can't[cant]"               => "final blends"
+  "can't[cant]"               => ""
+  "went[won't]"               => "final blends"
   "three[3]"                  => "starting blends, th, ee"
   "[SKIP]kite\n[SKIP, P]ship" => "sh"
   "[SKIP, SC]ship[sip]"       => "sh: sip"

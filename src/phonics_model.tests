@@ -17,6 +17,7 @@ table Printed | skills: Str | close: Str | form: Str  | slip: Str | lacks: Str {
   shine       | "si sh"     | "shide"    | "shining"  | "sin"     | "si sh"
   sting       | "st ng"     | "stung"    | "stings"   | "sing"    | "st"
   comes       | ""          | "cones"    | "coming"   | "coms"    | ""
+  shant       | ""          | "shunt"    | "shants"   | "sat"     | ""
   jake        | ""          | "jade"     | "jakes"    | "jak"     | ""
 }
 
@@ -39,13 +40,15 @@ type Step =
 data Place { printed: Printed, steps: List<Step> }
 data Session { read: List<Place>, unread: List<Place> }
 
-fn shown(word: Printed) -> Text {
-  if word == :jake { "Jake" } else { word.name }
+table shown(word: Printed) -> Text {
+  :jake  => "Jake"
+  :shant => "shan't"
+  else   => word.name
 }
 
 fn typed_step(step: Step, word: Printed) -> Text {
   match step {
-    :right => word.name
+    :right => shown(word).lower_ascii()
     :corrected => "SC"
     :close => word.close
     :form => word.form

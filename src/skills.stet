@@ -65,13 +65,32 @@ fn is_from_a_to_z(word: Str) -> Bool {
     .all(c => c is 'a'..='z' | 'A'..='Z' or words.is_apostrophe(c) or not words.is_word_char(c))
 }
 
+// Whether it has an apostrophe between two letters, other than that of a final 's.
+fn is_contraction(word: Str) -> Bool {
+  chars = word.char_list()
+  for at in 1..chars.size - 1 {
+    if words.is_apostrophe(chars[at])
+        and words.is_word_char(chars[at - 1])
+        and words.is_word_char(chars[at + 1])
+        and chars[at + 1..] is not ['s' | 'S'] {
+      return true
+    }
+  }
+
+  false
+}
+
 fn letters_in(word: Str) -> Text { words.letters_of(words.spelling(word)) }
 
-// A sight word calls for none, and nor does one with a digit or a letter outside a to z.
+// A sight word calls for none. Nor does a contraction, or a word with a digit or a letter outside
+// a to z.
 pub fn in_word(printed: Str) -> Set<Skill> {
   letters = letters_in(printed)
   var found = Set<Skill>()
-  if not is_from_a_to_z(printed) or is_sight_word(letters) { return found }
+  if not is_from_a_to_z(printed) or is_sight_word(letters) or is_contraction(printed) {
+    return found
+  }
+
   if long_vowel(letters) is not none { found.add(:silent_e) }
   if starting_blend(letters) is not none { found.add(:starting_blends) }
   if final_blend(letters) is not none { found.add(:final_blends) }

@@ -3,7 +3,7 @@ fn called_for(printed: Str) -> Text { in_word(printed).map(skill => skill.label(
 fn has_skill(printed: Str, skill: Skill) -> Bool { in_word(printed).has(skill) }
 
 test "a silent e follows one vowel and one consonant" {
-  expect has_skill(each("kite", "ate", "smiled", "strokes", "type", "KITE", "I’ve"), :silent_e)
+  expect has_skill(each("kite", "ate", "smiled", "strokes", "type", "KITE", "kite’s"), :silent_e)
   expect not has_skill(
     each("kit", "be", "eye", "care", "owe", "axe", "paste", "leave", "alike", "quite", "yoke"),
     :silent_e,
@@ -45,8 +45,8 @@ test called_for {
   "eight"    => "eigh"
   "shrinks"  => "starting blends, final blends, sh"
   "whales"   => "silent e, wh"
-  "can't"    => "final blends"
-  "canʼt"    => "final blends"
+  "can't"    => ""
+  "canʼt"    => ""
   "well-fed" => ""
   "sting"    => "starting blends, ng"
 }
@@ -58,6 +58,24 @@ test "a sight word calls for no skill, even with s or d added" {
   )
   typed = "{word}{each("", "s", "d", "'s")}"
   expect called_for(each(typed, typed.upper_ascii())) == ""
+}
+
+test "a contraction calls for no skill, unless its only apostrophe is that of a final 's" {
+  (word, skills) = each(
+    ("don't", ""),
+    ("I've", ""),
+    ("she'd", ""),
+    ("o'clock", ""),
+    ("shouldn't've", ""),
+    ("O'Shea's", ""),
+    ("crow's-nest", ""),
+    ("that's", "th"),
+    ("snake's", "silent e, starting blends"),
+    ("ships'", "sh"),
+    ("'twas", "starting blends"),
+  )
+  typed = word.replace("'", each("'", "’", "ʼ"))
+  expect called_for(each(typed, typed.upper_ascii())) == skills
 }
 
 expect ["they", "hand", "home", "alive"].map(called_for).join("; ")
