@@ -24,8 +24,9 @@ pub type Verdict =
   | told
   | misread
   | omitted
-  | inserted  // This is only for an insertion,
-  | skipped   // and this for a whole line.
+  | sounded_out  // This is only for a school that counts it as an error,
+  | inserted     // this for an insertion,
+  | skipped      // and this for a whole line.
 
 pub fn Step.is_slip(self) -> Bool { self is :wrong(_) | :unclear | :omitted }
 
@@ -75,7 +76,7 @@ pub fn verdict(steps: [Step]) -> Verdict {
   claim (result == :prompted) == (not is_told and is_read(steps) and needed_help(steps, :prompted))
   claim (result == :self_corrected) == is_corrected_unaided(steps)
   claim if result is :right | :repeated { (result == :repeated) == steps.has(:repeated) }
-  claim result is not :inserted | :skipped
+  claim result is not :sounded_out | :inserted | :skipped
 
   // A slip that's never put right is never let off, and a word with no slip or help is never
   // blamed.
@@ -98,6 +99,12 @@ pub fn verdict(steps: [Step]) -> Verdict {
   if struggle.has(:prompted) { return :prompted }
   if struggle.any(step => step.is_slip()) { return :self_corrected }
   if steps.has(:repeated) { :repeated } else { :right }
+}
+
+// Whether the child made sounds, right or wrong ones, before first saying the word.
+pub fn was_sounded_out(steps: [Step]) -> Bool {
+  first_right = steps.find(:right) else return false
+  steps[..first_right].any(step => step is :started | :wrong(Attempt { is_part: true, .. }))
 }
 
 // Why a mark can't be understood.

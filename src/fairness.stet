@@ -24,6 +24,24 @@ pub spec fn is_charged_repeat(word: reading.Word, rules: Rules) -> Bool {
     and not attempts.is_corrected_unaided(word.steps)
 }
 
+// The child sounded the word out at a time when they hadn't yet said it, and said it later.
+pub spec fn is_sounded_first(steps: [Step]) -> Bool {
+  steps.has(:right) and any at in 0..steps.size {
+    (steps[at] is :started or (steps[at] is :wrong(attempt) and attempt.is_part))
+      and not steps[..at].has(:right)
+  }
+}
+
+// A word that costs an error only because it was sounded out.
+pub spec fn is_charged_sounding(word: reading.Word, rules: Rules) -> Bool {
+  rules.sounding_out is :error
+    and is_sounded_first(word.steps)
+    and word.name is none
+    and not is_missed(word, rules)
+    and not is_charged_repeat(word, rules)
+    and not attempts.is_corrected_unaided(word.steps)
+}
+
 pub spec fn misses_name(event: Event, name: Text, rules: Rules) -> Bool {
   event is :word(word) and word.name == name and is_missed(word, rules)
 }
@@ -38,7 +56,11 @@ pub spec fn is_excused(events: [Event], at: Int, rules: Rules) -> Bool {
 
 pub spec fn errors_due(event: Event, rules: Rules) -> Int {
   match event {
-    :word(word) => if is_missed(word, rules) or is_charged_repeat(word, rules) { 1 } else { 0 }
+    :word(word) => {
+      is_charged =
+        is_missed(word, rules) or is_charged_repeat(word, rules) or is_charged_sounding(word, rules)
+      if is_charged { 1 } else { 0 }
+    }
     :insertion(insertion) => {
       if rules.insertions is :error and not insertion.is_corrected {
         insertion.word_count
@@ -71,6 +93,8 @@ pub spec fn verdict_due(event: Event, rules: Rules) -> Verdict? {
   match event {
     :word(word) => if is_charged_repeat(word, rules) {
       :repeated
+    } else if is_charged_sounding(word, rules) {
+      :sounded_out
     } else {
       attempts.verdict(word.steps)
     }

@@ -434,3 +434,141 @@ test "contractions give no chances, and a final blend needs a vowel" with scenar
     expect run_command("phonics r.txt") == CommandResult { stdout }
   })
 }
+
+test "sounding out is an error only if the school says so" with scenarios {
+  with_tool(() => {
+    write_file(
+      "r.txt",
+      """
+        A horse[h-, hor-, horse] and a cat[c-a-t, cat] sat in the sun.
+        The dog[d-o-g] and the hen[h-, T] ran to the big red barn.
+
+        """,
+    )
+    write_file("school.txt", "sounding out = error\n")
+    ours = """
+      Words             20
+      Errors            4 (rate 1:5)
+      Self-corrections  0
+      Accuracy          80.0%
+      Level             hard
+
+      Line  Errors  Result       Printed  Heard
+         1       1  sounded out  horse    (sounded out), (sounded out), horse
+         1       1  sounded out  cat      (sounded out), cat
+         2       1  misread      dog      (sounded out)
+         2       1  told         hen      (sounded out), (told)
+
+      No letter pattern caused trouble more than once.
+
+      """
+    expect run_command("score r.txt --rules school.txt") == CommandResult { stdout: ours }
+
+    usual = """
+      Words             20
+      Errors            2 (rate 1:10)
+      Self-corrections  0
+      Accuracy          90.0%
+      Level             instructional
+
+      Line  Errors  Result   Printed  Heard
+         2       1  misread  dog      (sounded out)
+         2       1  told     hen      (sounded out), (told)
+
+      No letter pattern caused trouble more than once.
+
+      """
+    expect run_command("score r.txt") == CommandResult { stdout: usual }
+  })
+}
+
+test "parents hear of words that were sounded out, but not of names" with scenarios {
+  with_tool(() => {
+    write_file(
+      "r.txt",
+      """
+        [child: Leo]
+        [names: Meg]
+        Meg[M-, Meg] had a big[dig] ship[sh-, ship] and a red[r-e-d, red] hat.
+        Meg[T] set off.[STOP] It was fun[f-, fun].
+
+        """,
+    )
+    write_file("school.txt", "sounding out = error\n")
+    stdout = """
+      Leo read aloud.
+
+      We scored 12 words and counted 4 mistakes. That's an accuracy of 66.6%,
+      or about 66 words right in every 100. This passage is too hard to read
+      alone for now, so it's one to share.
+
+      The mistakes that we counted
+      - Leo misread 1 word ("dig" for "big").
+      - Leo was told 1 word ("Meg").
+      - Leo sounded out 2 words (such as "ship").
+
+      """
+    expect run_command("parents r.txt --rules school.txt") == CommandResult { stdout }
+  })
+}
+
+test "sounding out is the result only where nothing else costs an error" with scenarios {
+  with_tool(() => {
+    write_file(
+      "r.txt",
+      """
+        A pig[p-, pig, R], a cow[c-, P, cow], a hen[P, hen] and a rat[rat, r-, rat] met.
+
+        """,
+    )
+    write_file("school.txt", "repeats = error\nprompts = no error\nsounding out = error\n")
+    stdout = """
+      Words             10
+      Errors            2 (rate 1:5)
+      Self-corrections  0
+      Accuracy          80.0%
+      Level             hard
+
+      Line  Errors  Result       Printed  Heard
+         1       1  repeated     pig      (sounded out), pig, (repeat)
+         1       1  sounded out  cow      (sounded out), (prompt), cow
+         1       0  prompted     hen      (prompt), hen
+
+      No letter pattern caused trouble more than once.
+
+      """
+    expect run_command("score r.txt --rules school.txt") == CommandResult { stdout }
+  })
+}
+
+test "rules lists sounding out after prompts, and it's error or no error" with scenarios {
+  with_tool(() => {
+    stdout = """
+      # When a name that's missed is an error: first time, or every time.
+      repeated names = first time
+
+      # What a skipped line costs: each word, one error, or not scored.
+      skipped lines = each word
+
+      # Each of these is error, or no error.
+      insertions = error
+      repeats = no error
+      prompts = error
+      sounding out = no error
+
+      # The accuracy at which each level starts. Anything lower is hard.
+      easy from = 95%
+      instructional from = 90%
+
+      # The share of chances not missed at which a phonics skill is secure.
+      secure from = 80%
+
+      """
+    expect run_command("rules") == CommandResult { stdout }
+
+    write_file("r.txt", "A cat[c-, cat].\n")
+    write_file("school.txt", "repeats = error\nsounding out = yes\n")
+    stderr = "marks: school.txt:2:1: expected error or no error\n"
+    expect run_command("score r.txt --rules school.txt") == CommandResult { exit_code: 1, stderr }
+  })
+}

@@ -23,25 +23,30 @@ table Printed | text: Str   | whole: Str | start: Str | wrong: Str | name: Str {
 
 type Result = clean | repeated | corrected | prompted | missed
 
-// A * stands for a wrong attempt, a < for the word's first sounds, and a = for the whole word.
-table Marking | mark: Str       | result: Result {
-  unmarked    | ""              | :clean
-  repeat      | "[R]"           | :repeated
-  wrong       | "[*]"           | :missed
-  many_tries  | "[*, ?, *, R]"  | :missed
-  omitted     | "[-]"           | :missed
-  told        | "[*, T, SC]"    | :missed
-  prompted    | "[*, P, SC]"    | :prompted
-  corrected   | "[*, *, SC, R]" | :corrected
-  confirmed   | "[-, SC, T]"    | :corrected
-  relapsed    | "[*, SC, *]"    | :missed
-  just_told   | "[T]"           | :missed
-  just_hinted | "[P, =]"        | :prompted
-  said_again  | "[*, =]"        | :corrected
-  sounded_out | "[<, <, =]"     | :clean
-  unfinished  | "[<]"           | :missed
-  false_start | "[z-, <, =]"    | :corrected
-  stuck       | "[<, T, =]"     | :missed
+// A * stands for a wrong attempt, a < for the word's first sounds, and a = for the whole word. A
+// marking `is_sounded` if sounds come before the word is first said.
+table Marking | mark: Str       | result: Result | is_sounded: Bool {
+  unmarked    | ""              | :clean         | false
+  repeat      | "[R]"           | :repeated      | false
+  wrong       | "[*]"           | :missed        | false
+  many_tries  | "[*, ?, *, R]"  | :missed        | false
+  omitted     | "[-]"           | :missed        | false
+  told        | "[*, T, SC]"    | :missed        | false
+  prompted    | "[*, P, SC]"    | :prompted      | false
+  corrected   | "[*, *, SC, R]" | :corrected     | false
+  confirmed   | "[-, SC, T]"    | :corrected     | false
+  relapsed    | "[*, SC, *]"    | :missed        | false
+  just_told   | "[T]"           | :missed        | false
+  just_hinted | "[P, =]"        | :prompted      | false
+  said_again  | "[*, =]"        | :corrected     | false
+  sounded_out | "[<, <, =]"     | :clean         | true
+  unfinished  | "[<]"           | :missed        | false
+  false_start | "[z-, <, =]"    | :corrected     | true
+  stuck       | "[<, T, =]"     | :missed        | true
+  lingered    | "[<, =, R]"     | :repeated      | true
+  nudged      | "[<, P, =]"     | :prompted      | true
+  redirected  | "[z-, P, =]"    | :prompted      | true
+  checked     | "[=, <, =]"     | :clean         | false
 }
 
 table Extra  | mark: Str        | words: Int | corrections: Int {
@@ -157,6 +162,17 @@ fn model(session: Session, rules: Rules) -> Counts {
       }
 
       outcome = place.marking.result
+      is_free = outcome == :clean
+        or (outcome == :repeated and rules.repeats == :no_error)
+        or (outcome == :prompted and rules.prompts == :no_error)
+      if is_free
+          and place.marking.is_sounded
+          and place.printed.name == ""
+          and rules.sounding_out == :error {
+        counts.charge(1)
+        continue
+      }
+
       if outcome == :corrected { counts.corrections += 1 }
       if outcome == :repeated { counts.charge_if(rules.repeats == :error) }
       if outcome == :prompted and rules.prompts == :no_error { counts.charge(0) }
@@ -274,7 +290,7 @@ test "the teacher's table has a row for all that went wrong" (session: Session, 
 test "every kind of word costs the same for the same mark" {
   place = Place { printed: each(Printed.all), marking: each(Marking.all), extra: :nothing }
   session = Session { read: [], before_stop: [place], after_stop: [place] }
-  rules = Rules { repeats: :error }
+  rules = Rules { repeats: :error, sounding_out: each(:no_error, :error) }
   counts = model(session, rules)
   shown = report.write(reading.parse(file_of(session)), rules)
   expect figure(shown, "Errors") == "{counts.errors}"

@@ -86,6 +86,7 @@ fn deed(verdict: Verdict, findings: [Finding]) -> Text {
     :told => "was told {count.with_noun("word")}"
     :misread => "misread {count.with_noun("word")}"
     :omitted => "left out {count.with_noun("word")}"
+    :sounded_out => "sounded out {count.with_noun("word")}"
     :inserted => "added to the text {times(count)}"
     :skipped => "skipped {count.with_noun("line")}"
   }
@@ -94,7 +95,16 @@ fn deed(verdict: Verdict, findings: [Finding]) -> Text {
   what + if count > 1 { quoted.replace_first("(", "(such as ") } else { quoted }
 }
 
-const troubles: [Verdict] = [:misread, :told, :prompted, :omitted, :inserted, :skipped, :repeated]
+const troubles: [Verdict] = [
+  :misread,
+  :told,
+  :prompted,
+  :omitted,
+  :inserted,
+  :skipped,
+  :repeated,
+  :sounded_out,
+]
 
 // The findings of one kind that cost something, and what they cost together.
 data Tally { verdict: Verdict, findings: List<Finding>, errors: Int }

@@ -76,3 +76,9 @@ test "words that were read right count toward a skill's verdict, by the school's
 
 expect advised("with[wit] bath[dat] big[dig]") == ""  // "dat" is only a guess.
 expect account("ship[sip] Ship[sip]").ends_with(`slipped on 2 of 2, as in "sip" for "ship".`)
+
+test "words that were sounded out come last among the mistakes, and in no other list" {
+  rules = Rules { sounding_out: :error, repeats: :error, prompts: :no_error }
+  expect account("[child: Leo]\nship[sh-, P, ship] on[R]", rules)
+    .ends_with(`we counted - Leo repeated 1 word ("on"). - Leo sounded out 1 word ("ship").`)
+}

@@ -19,6 +19,7 @@ table label(verdict: Verdict) -> Str {
   :told           => "told"
   :misread        => "misread"
   :omitted        => "omitted"
+  :sounded_out    => "sounded out"
   :inserted       => "inserted"
   :skipped        => "line skipped"
 }

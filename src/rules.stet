@@ -13,6 +13,7 @@ pub data Rules {
   insertions: Cost = :error,
   repeats: Cost = :no_error,
   prompts: Cost = :error,
+  sounding_out: Cost = :no_error,
   easy_from: Percent = 95,
   instructional_from: Percent = 90,
   secure_from: Percent = 80,
@@ -51,6 +52,7 @@ fn Rules.set(edit self, name: Str, value: Str) {
     "insertions" => @insertions = parse_cost(value)
     "repeats" => @repeats = parse_cost(value)
     "prompts" => @prompts = parse_cost(value)
+    "sounding_out" => @sounding_out = parse_cost(value)
     "easy_from" => @easy_from = parse_percent(value)
     "instructional_from" => @instructional_from = parse_percent(value)
     "secure_from" => @secure_from = parse_percent(value)
@@ -99,6 +101,7 @@ pub fn write(rules: Rules) -> Text {
     insertions = {spaced(rules.insertions.name)}
     repeats = {spaced(rules.repeats.name)}
     prompts = {spaced(rules.prompts.name)}
+    sounding out = {spaced(rules.sounding_out.name)}
 
     # The accuracy at which each level starts. Anything lower is hard.
     easy from = {rules.easy_from}%

@@ -17,6 +17,7 @@ test "a rule that can't be understood is refused at its line" {
     "repeat = error",
     "repeats = maybe",
     "prompts = no error",
+    "sounding out = yes",
     "repeated names =",
     "skipped lines = error",
     "easy from = 101",
@@ -36,3 +37,5 @@ expect write(Rules {}).lines().has("secure from = 80%")
 test "levels that cross are refused at a level's line, and not at secure from" {
   expect parse("easy from = 89\nsecure from = 70\n") fails Mistake { offset: 0, .. }
 }
+
+expect parse("Sounding out = error") == Rules { sounding_out: :error }

@@ -2,7 +2,7 @@
 part fairness
 
 import ./attempts { Step, Verdict }
-import ./reading { Event }
+import ./reading { Event, Word }
 import ./rules { Cost, Rules }
 
 // What one event adds to the score.
@@ -25,19 +25,21 @@ fn errors_at_word(verdict: Verdict, rules: Rules) -> Size {
     :right | :self_corrected => 0
     :repeated => errors_for(rules.repeats, 1)
     :prompted => errors_for(rules.prompts, 1)
-    :told | :misread | :omitted | :inserted | :skipped => 1
+    :told | :misread | :omitted | :sounded_out | :inserted | :skipped => 1
   }
 }
 
-// A prompt that costs nothing mustn't hide a repeat that does.
-fn verdict_to_score(steps: [Step], rules: Rules) -> Verdict {
-  verdict = attempts.verdict(steps)
-  is_free_prompt = verdict == :prompted and rules.prompts == :no_error
-  if is_free_prompt and rules.repeats == :error and steps.has(:repeated) {
-    :repeated
-  } else {
-    verdict
+// A prompt or a repeat that costs nothing mustn't hide something that does. But a self-correction
+// is never also an error, even if it was sounded out.
+fn verdict_to_score(word: Word, rules: Rules) -> Verdict {
+  verdict = attempts.verdict(word.steps)
+  if verdict == :self_corrected or errors_at_word(verdict, rules) > 0 { return verdict }
+  if rules.repeats == :error and word.steps.has(:repeated) { return :repeated }
+  if rules.sounding_out == :error and word.name is none and attempts.was_sounded_out(word.steps) {
+    return :sounded_out
   }
+
+  verdict
 }
 
 // Scores an event by itself, with no regard to what came before it.
@@ -46,7 +48,7 @@ fn judge(event: Event, rules: Rules) -> Finding {
 
   match event {
     :word(word) => {
-      verdict = verdict_to_score(word.steps, rules)
+      verdict = verdict_to_score(word, rules)
       Finding { event, verdict, words: 1, errors: errors_at_word(verdict, rules) }
     }
     :insertion(insertion) => if insertion.is_corrected {

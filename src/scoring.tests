@@ -65,3 +65,43 @@ expect totals("[SKIP]One two\rthree four\rfive six") == (6, 2, 0)
 
 expect totals("horse[house, P, horse, R]", Rules { repeats: :error, prompts: :no_error })
   == (1, 1, 0)
+
+// Returns the verdict on a reading's last word, and what it cost, where sounding out is an error.
+fn at_a_glance(file: Str, rules: Rules = Rules {}) -> (Verdict, Int) {
+  scored = score(reading.parse(file).events, Rules { ..rules, sounding_out: :error })
+  last = scored.findings.last() else panic("no words")
+  (last.verdict, last.errors)
+}
+
+test "a word that's sounded out before it's first said right costs one error" {
+  mark = each("c-, cow", "c-o-w, cow", `"c-", co-, cow`, "c-, cow, R", "R, c-, cow", "c-, cow, T")
+  expect at_a_glance("{each("", "[SKIP, SC]")}cow[{mark}]") == (:sounded_out, 1)
+  expect at_a_glance("cow[{each("", "cow, c-, ")}cow]") == (:right, 0)
+}
+
+test "sounding out doesn't change the result of a word that already costs an error" {
+  expect at_a_glance(each("cow[c-o-w]", "cow[c-, cow, how]")) == (:misread, 1)
+  expect at_a_glance("cow[c-, T, cow]") == (:told, 1)
+  expect at_a_glance("cow[c-, P, cow]") == (:prompted, 1)
+  expect at_a_glance("cow[c-, P, cow, R]", Rules { prompts: :no_error, repeats: :error })
+    == (:repeated, 1)
+}
+
+test "a prompt that costs nothing doesn't hide sounding out, with right sounds or wrong" {
+  free = Rules { prompts: :no_error }
+  mark = each("c-, P, cow", "P, c-, cow", "g-, P, cow", "c-a-w, P, SC", "c-, cow, how, P, cow")
+  expect at_a_glance("cow[{mark}]", free) == (:sounded_out, 1)
+  expect at_a_glance(each("cow[how, P, cow]", "cow[cow, g-, P, cow]"), free) == (:prompted, 0)
+}
+
+test "a self-correction is no error, even if it was sounded out" {
+  mark = each("how, c-, cow", "c-, how, cow", "g-, cow", "c-, SC", "c-, cow, how, cow")
+  expect at_a_glance("cow[{mark}]") == (:self_corrected, 0)
+}
+
+test "sounding out a name costs nothing, and doesn't use up its one error" {
+  rules = Rules { repeated_names: each(:first_time, :every_time) }
+  expect at_a_glance("[names: Rose]\nRose[R-, Rose]", rules) == (:right, 0)
+  expect at_a_glance("[names: Rose]\nRose[R-, Rose] Rose[T]", rules) == (:told, 1)
+  expect at_a_glance("[names: Rose]\nRose rose[r-, rose]", rules) == (:sounded_out, 1)
+}
