@@ -304,6 +304,20 @@ test "what follows the stop changes no report" (session: Session, rules: Rules) 
   expect parents.write(long, rules) == parents.write(short, rules)
 }
 
+// Returns all that's printed about letter patterns, for the teacher and for parents.
+fn patterns_shown(parsed: reading.Reading, rules: Rules) -> List<Text> {
+  [
+    report.write(parsed, rules).split_text("\n\n").last() else panic("no patterns"),
+    parents.write(parsed, rules).cut_text("When you read together").1 else "",
+  ]
+}
+
+test "counting sounding out changes no letter pattern" (session: Session, rules: Rules) {
+  parsed = reading.parse(file_of(session))
+  expect patterns_shown(parsed, Rules { ..rules, sounding_out: :error })
+    == patterns_shown(parsed, Rules { ..rules, sounding_out: :no_error })
+}
+
 type Key = Int where 0 <= it < 20
 
 const keys: [Str] = [

@@ -118,3 +118,23 @@ pub fn describe(confusion: Confusion) -> Text {
     :order => "reading letters in the wrong order"
   }
 }
+
+// Sightings go by what happened and by which names were missed, and by no other cost.
+pub proof fn sightings_go_by_the_events(a: [Finding], b: [Finding], first: Rules, second: Rules) {
+  require a.size == b.size, first.repeated_names == second.repeated_names
+  require every at in 0..a.size {
+    a[at].event == b[at].event and scoring.missed_name(a[at]) == scoring.missed_name(b[at])
+  }
+
+  claim if sightings(a, first) returns x and sightings(b, second) returns y { x == y }
+
+  if sightings(a, first) returns _ and sightings(b, second) returns _ {
+    prove every n in 0..a.size + 1 {
+      identical(sightings.given(a, first).after(n).found, sightings.given(b, second).after(n).found)
+        and identical(
+          sightings.given(a, first).after(n).counted_names,
+          sightings.given(b, second).after(n).counted_names,
+        )
+    }
+  }
+}

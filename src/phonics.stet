@@ -164,3 +164,11 @@ pub fn standings(all: [Chance], rules: Rules) -> List<Standing> {
     .filter(row => row.verdict == :secure or row.missed > 0)
     .sorted_by(row => (Int(row.verdict), -row.missed, row.skill.label()))
 }
+
+// Chances and misses go by what happened, and not by what it cost.
+pub proof fn chances_go_by_the_events(a: [Finding], b: [Finding]) {
+  require a.size == b.size, every at in 0..a.size { a[at].event == b[at].event }
+  claim if chances(a) returns first and chances(b) returns second { first == second }
+
+  if chances(a) returns _ and chances(b) returns _ { flat_map_same(a, chances_in, b, chances_in) }
+}

@@ -31,6 +31,7 @@ type Step =
   | slip
   | guess
   | false_start
+  | sounded_out
   | unclear
   | omitted
   | repeated
@@ -55,6 +56,7 @@ fn typed_step(step: Step, word: Printed) -> Text {
     :slip => word.slip
     :guess => "zoo"
     :false_start => "{word.slip}-"
+    :sounded_out => "{word.name[..1]}-"
     :unclear => "?"
     :omitted => "-"
     :repeated => "R"

@@ -145,6 +145,15 @@ pub fn score(events: [Event], rules: Rules) -> Score {
     }
   }
 
+  // Where sounding out is an error, only a self-correction or a name lets it off.
+  claim every finding in result.findings {
+    if rules.sounding_out is :error
+        and finding.event is :word(word)
+        and is_sounded_first(word.steps) {
+      finding.errors == 1 or word.name is not none or is_corrected_unaided(finding.event)
+    }
+  }
+
   stop = events.find_where(event => event is :stop) else events.size
   findings = judge_all(events[..stop], rules)
   Score {
