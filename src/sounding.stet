@@ -77,7 +77,6 @@ pub proof fn no_sighting_or_chance_changes(events: [Event], lenient: Rules, stri
     first == second
   }
 
-  only_free_words_change(events, lenient, strict)
   if scoring.score(events, lenient) returns before and scoring.score(events, strict) returns after {
     patterns.sightings_go_by_the_events(before.findings, after.findings, lenient, strict)
     phonics.chances_go_by_the_events(before.findings, after.findings)
