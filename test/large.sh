@@ -20,6 +20,19 @@ grep -q '^200000   300000  teach    silent e  *made > mad, kite > kit$' out
 grep -q '^     0   100000  secure   final blends$' out
 "$PROGRAM" parents kites | grep -q 'slipped on 200000 of 300000'
 
+# A million words again, with three in ten sounded out. One is a name, and one a self-correction.
+echo '[names: Meg]' > sounds
+awk 'BEGIN { for (i = 0; i < 100000; i++) print "Meg[M-, Meg] had a ship[sh-, ship] and a big[dig, b-, big] hat with it." }' >> sounds
+echo 'sounding out = error' > school
+"$PROGRAM" score sounds --rules school > out
+grep -q '^Accuracy  *90.0%$' out
+test "$(grep -c ' 1  sounded out  *ship' out)" = 100000
+"$PROGRAM" parents sounds --rules school | grep -q 'sounded out 100,000 words (such as "ship")'
+for command in patterns phonics; do
+  "$PROGRAM" "$command" sounds > usual
+  "$PROGRAM" "$command" sounds --rules school | cmp - usual
+done
+
 # One huge mark mustn't widen all the other rows.
 awk 'BEGIN {
   printf "horse["
