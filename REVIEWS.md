@@ -82,3 +82,84 @@ Each of these follows README.md or NOTES.md, but could mislead a teacher or a pa
    and `email[e-mail]` each do.
 7. **Should an ordinary word use up a name's one error?** With Will listed, in `Will[Well] you go?
    Will[T] went.` the real name is let off as "name again".
+
+## 9 January 2027, at 5725aa8
+
+The code is as it was for the review above, so its bugs and questions still stand. None is repeated
+here.
+
+**Tried,** on the built program:
+- Figures with hyphens and signs, pasted text, other teachers' codes, odd command lines, file names
+  that aren't UTF-8, a slow pipe, and files that aren't readings.
+- The letter patterns of 595 made-up slips with a known answer, in real words: a doubled consonant,
+  b for d, and a false start that drops part of a blend. These found bugs 2 and 3.
+- 599 random readings under random rules. `score`, `parents` and `phonics` said the same with other
+  line endings, a byte-order mark, capitals, curly apostrophes, accents typed apart, quoted
+  attempts, and more text after a stop. Splitting one over two files changed no pattern or skill.
+- 200,000 insertions at one word, 200,000 steps in one mark, and 100,000 lines that the child was
+  sent back to. Each took about a second or less.
+
+### Bugs, worst first
+
+**1. A match score or a range such as 2-1 is taken for the number 21, so a wrong reading is right
+and the right one is wrong.**
+
+    We won 2-1[twenty-one] today.
+
+- Right: one error, since the child misread it, or else a refusal. README.md lets only whole numbers
+  under 100 be written as they're said, and 2-1 isn't one. NOTES.md says that words can't be
+  compared with other figures, and `10-2[ten two]` is refused for that reason.
+- Seen: no error, no row for the mark, 100% and *easy*. `1-0[ten]` and `5-7[fifty-seven]` are
+  correct too.
+- A child who puts it right is charged. `2-1[twenty-one, two one]` should be a self-correction or be
+  refused, but is *misread*, with one error, 75% and *hard*. Its row says that "2-1, two one" was
+  heard. `5-7[five to seven]` costs an error as well.
+
+**2. A false start that drops part of a blend is reported as adding the word's own vowel.**
+
+    The train[ta-, train] is grey[ge-, grey] and the tray[ta-, tray] is green[ge-, green].
+
+- Right: *leaving out "r"*, four times. That's what the program says for `trap[ta-, trap]` and
+  `grub[gu-, grub]`, and for these words with `tai-`, `gey-`, `tay-` and `gee-`. The child added
+  nothing, since each vowel is the one that's printed after the r.
+- Seen: *adding "a"* twice and *adding "e"* twice, and nothing about r. Parents are told to `Watch
+  for adding "a"` and `Watch for adding "e"`, so they practise the wrong thing.
+- `strap[sa-, strap]` with `splash[sa-, splash]` gives *adding "a"* too. Of 74 such false starts, 28
+  were reported as adding a letter.
+
+**3. A doubled r makes a letter pattern.** This is minor, since no score changes.
+
+    She was scared[scarred] and staring[starring].
+
+- Right: no pattern, as with `taped[tapped]` and `hoping[hopping]`. NOTES.md says that "a try that
+  only doubles a consonant makes no pattern".
+- Seen: *adding "r"* twice, and parents are told to watch for it. Likewise `carry[cary]` with
+  `hurry[hury]` gives *leaving out "r"*. No other consonant that was tried does this.
+
+### For the owner to decide
+
+Each of these could fairly be meant, but gives a misleading answer with no warning.
+
+1. **Should a file that isn't a reading be refused?** Any text counts as read without a slip. With
+   `We made[mad] a kite[kit].` in leo.txt, and school.txt from `marks rules` beside it,
+   `marks phonics *.txt --rules school.txt` reads the rules as a passage too. Silent e goes from 2
+   missed of 2, *teach*, to 2 of 10, *secure*, and five more skills become secure. A file saved as
+   RTF has its formatting counted as words: `A big[dig] cat.` scored 93.3% and not 66.6%.
+2. **Should b and d count as one mix-up when they're doubled?** `The rabbit[raddit] saw a big[dig]
+   puddle[puble].` has three of them, but "No letter pattern caused trouble more than once", since
+   bb and dd are teams of their own.
+3. **Should skipped words count as right, with `skipped lines = one error`?** A child who skips both
+   lines of a 23-word passage, and reads nothing, gets 91.3%. Parents hear of "about 91 words right
+   in every 100", and that it's a good passage to learn from.
+4. **Should `A` and `O` be refused as codes?** Many teachers write A for an appeal for help, and
+   other words in capitals are refused. `horse[A, horse]` is a self-correction. A code in single
+   quotes is speech too, so `ran[house, 'T', ran]` is a self-correction at a word that was told.
+5. **Should look-alike characters in pasted text count as the usual ones?** `don‘t` and `don´t` are
+   two words each, so `don‘t[dot, don't]` is an error at the word "t". With a PDF's one-character
+   ﬂ, `ﬂan[fan]` and `ﬂat[fat]` make a pattern, but give no phonics chances.
+6. **Should a word that's split in the wrong place be an error?** Spaces are ignored, so
+   `nowhere[now here]` and `together[to get her]` are correct, and get no row.
+7. **Should `patterns` and `phonics` warn of different children?** One `big[dig]` under
+   `[child: Leo]` and one `dog[bog]` under `[child: Maya]` make a pattern that neither child has.
+8. **Should a second `--rules` be refused?** The first file is dropped, and its rules go back to the
+   defaults.
