@@ -572,3 +572,48 @@ test "rules lists sounding out after prompts, and it's error or no error" with s
     expect run_command("score r.txt --rules school.txt") == CommandResult { exit_code: 1, stderr }
   })
 }
+
+test "parents hear of a letter team that's misread in short words" with scenarios {
+  with_tool(() => {
+    write_file(
+      "r.txt",
+      """
+        The car[cat] is far[fat] from the jar[jam]. Mark parks a dark cart in the yard.
+
+        """,
+    )
+    stdout = """
+      Your child read aloud.
+
+      We scored 15 words and counted 3 mistakes. That's an accuracy of 80.0%,
+      or about 80 words right in every 100. This passage is too hard to read
+      alone for now, so it's one to share.
+
+      The mistakes that we counted
+      - Your child misread 3 words (such as "cat" for "car").
+
+      When you read together
+      - Work on words with "ar". Your child slipped on 3 of 8, as in "cat" for
+        "car" and "fat" for "far".
+
+      """
+    expect run_command("parents r.txt") == CommandResult { stdout }
+  })
+}
+
+test "a short word's misread letter team is a miss and a pattern" with scenarios {
+  with_tool(() => {
+    write_file(
+      "r.txt",
+      "The car[cat] is far[fat] from the jar[jam]. Mark parks a dark cart in the yard.\n",
+    )
+    stdout = """
+      Missed  Chances  Verdict  Skill  Printed > heard
+           3        8  teach    ar     car > cat, far > fat, jar > jam
+
+      """
+    expect run_command("phonics r.txt") == CommandResult { stdout }
+    expect run_command("patterns r.txt").stdout
+      .contains(`3  mixing up "a" and "ar"  car > cat, far > fat, jar > jam`)
+  })
+}
