@@ -76,3 +76,31 @@ test "punctuation inside a word changes no confusion" {
 
 expect shown_by("dog's", "dog") == [:ending("'s")]
 expect shown_by("it's", "its") == []
+
+// A letter or team, and two ways to misread it with no more letters. No two rows share a letter.
+table Unit | right: Str | shorter: Str | as_long: Str {
+  c        | "c"        | ""           | "d"
+  ar       | "ar"       | "a"          | "ap"
+  m        | "m"        | ""           | "n"
+  ow       | "ow"       | "o"          | "ob"
+  igh      | "igh"      | "i"          | "ifz"
+}
+
+test "an attempt that's no longer than its word is a guess exactly when it keeps under half" {
+  var printed = "", said = "", units = 0, kept = 0
+  for unit in Unit.all {
+    if each(true, false) { continue }
+    heard = each(unit.right, unit.shorter, unit.as_long)
+    printed += unit.right
+    said += heard
+    units += 1
+    if heard == unit.right { kept += 1 }
+  }
+
+  expect (compare(printed, Attempt { said, is_part: false }) is none) == (2 * kept < units)
+}
+
+test "a longer attempt, or a false start, has to share half of its own letters and teams too" {
+  (printed, said) = each(("toy", "teddy"), ("car", "cats"), ("car", "cat-"), ("owl", "bird"))
+  expect shown_by(printed, said) == []
+}
