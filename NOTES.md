@@ -74,8 +74,13 @@
 - Accuracy doesn't go below 0%. A reading with no words has no accuracy and no level.
 - The error rate is one in every so many words, and the self-correction rate is one in every so many
   errors and self-corrections together, each to the nearest whole number.
-- A letter pattern has to come up at two places. Self-corrected attempts count toward it. A guess
-  that shares under half of the word's letters and letter teams doesn't.
+- A letter pattern has to come up at two places. Self-corrected attempts count toward it, and
+  guesses don't.
+- A whole attempt with no more letters than its word is a guess only if it shares, in order, under
+  half of the word's letters and letter teams. So `car[cat]` isn't one.
+- A longer attempt is lined up with its word, and a false start with the word's start. It's a guess
+  if the letters and teams that match are under half of either side's, as in `toy[teddy]`. A changed
+  ending is never a guess, and nor are the right letters in the wrong order.
 - Parents are shown at most two skills to teach, and then the commonest patterns, up to three points
   in all. The patterns leave out every attempt at a place that missed a skill shown. The same word
   at another place still counts.

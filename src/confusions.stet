@@ -57,10 +57,30 @@ fn changed_ending(printed: Str, said: Str) -> Text? {
 }
 
 // Whether the teacher writes l or ll for a sound says nothing about the child.
+fn undoubled(unit: Str) -> Str {
+  letter = unit.first_chars(1)
+  if unit[letter.size..] == letter and not alignment.has_vowel(letter) { letter } else { unit }
+}
+
 fn is_match(column: Column) -> Bool {
   (some(printed), some(said)) = (column.printed, column.said) else return false
-  is_doubled = printed == said.repeat(2) or said == printed.repeat(2)
-  printed == said or (is_doubled and not alignment.has_vowel(printed))
+  undoubled(printed) == undoubled(said)
+}
+
+// Returns the most units that the two share in order. The cheapest alignment may match fewer.
+fn shared_units(printed: [Text], said: [Text]) -> Int {
+  heard = said.map(unit => undoubled(unit))
+  var most = List.filled(said.size + 1, 0)
+  for unit in printed {
+    meant = undoubled(unit)
+    var diagonal = 0
+    for at, other in heard {
+      best = if meant == other { diagonal + 1 } else { max(most[at], most[at + 1]) }
+      diagonal = replace(edit most[at + 1], best)
+    }
+  }
+
+  most[said.size]
 }
 
 // A guess from the picture, such as pony for horse, isn't trouble with letters.
@@ -110,7 +130,13 @@ pub fn compare(word: Str, attempt: Attempt) -> List<Confusion>? {
     alignment.align(printed_units, said_units)
   }
 
-  if is_near_miss(columns) { columns.flat_map(in_column) } else { none }
+  // A team may be misread as several units, as in cat for car. That mustn't make a guess of a whole
+  // attempt that's no longer than its word.
+  is_close = is_near_miss(columns)
+    or (not attempt.is_part
+      and said.char_count() <= printed.char_count()
+      and 2 * shared_units(printed_units, said_units) >= printed_units.size)
+  if is_close { columns.flat_map(in_column) } else { none }
 }
 
 pub fn in_attempt(word: Str, attempt: Attempt) -> List<Confusion> { compare(word, attempt) else [] }

@@ -77,13 +77,14 @@ test "punctuation inside a word changes no confusion" {
 expect shown_by("dog's", "dog") == [:ending("'s")]
 expect shown_by("it's", "its") == []
 
-// A letter or team, and two ways to misread it with no more letters. No two rows share a letter.
+// A letter or team, and two ways to misread it with no more letters. No two rows share a letter, or
+// make a team with a later row.
 table Unit | right: Str | shorter: Str | as_long: Str {
+  igh      | "igh"      | "i"          | "ifz"
   c        | "c"        | ""           | "d"
   ar       | "ar"       | "a"          | "ap"
   m        | "m"        | ""           | "n"
   ow       | "ow"       | "o"          | "ob"
-  igh      | "igh"      | "i"          | "ifz"
 }
 
 test "an attempt that's no longer than its word is a guess exactly when it keeps under half" {
@@ -104,3 +105,6 @@ test "a longer attempt, or a false start, has to share half of its own letters a
   (printed, said) = each(("toy", "teddy"), ("car", "cats"), ("car", "cat-"), ("owl", "bird"))
   expect shown_by(printed, said) == []
 }
+
+// The cheapest alignment pairs the m with the p, though the attempt has an m.
+expect shown_by("arm", "map").has(:team("ar"))
