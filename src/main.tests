@@ -617,3 +617,63 @@ test "a short word's misread letter team is a miss and a pattern" with scenarios
       .contains(`3  mixing up "a" and "ar"  car > cat, far > fat, jar > jam`)
   })
 }
+
+test "right sounds are sounding out, with commas or an apostrophe" with scenarios {
+  with_tool(() => {
+    write_file(
+      "r.txt",
+      """
+        The cat[c-, a-, t-, cat] and the baby[b-, a-, b-, y-, baby] can't[c-a-n-t, can't] get in
+        the dog's[d-o-g-s, dog's] cot[c-, a-, t-, cot].
+
+        """,
+    )
+    write_file("school.txt", "sounding out = error\n")
+    stdout = """
+      Words             11
+      Errors            4 (rate 1:3)
+      Self-corrections  1 (rate 1:5)
+      Accuracy          63.6%
+      Level             hard
+
+      Line  Errors  Result          Printed  Heard
+         1       1  sounded out     cat      (sounded out), (sounded out), (sounded out), cat
+         1       1  sounded out     baby     (sounded out), (sounded out), (sounded out), (sounded out), baby
+         1       1  sounded out     can't    (sounded out), can't
+         2       1  sounded out     dog's    (sounded out), dog's
+         2       0  self-corrected  cot      (sounded out), a-, t-, cot
+
+      No letter pattern caused trouble more than once.
+
+      """
+    expect run_command("score r.txt --rules school.txt") == CommandResult { stdout }
+  })
+}
+
+test "of single wrong sounds, only a mark's first makes a pattern" with scenarios {
+  with_tool(() => {
+    write_file(
+      "r.txt",
+      """
+        The cat[c-, a-, t-, cat] is in a big[d-, i-, g-, big] cot[c-, o-, t-, cot] with a bag[d-, a-, g-, bag].
+
+        """,
+    )
+    stdout = """
+      Words             10
+      Errors            0
+      Self-corrections  2 (rate 1:1)
+      Accuracy          100.0%
+      Level             easy
+
+      Line  Errors  Result          Printed  Heard
+         1       0  self-corrected  big      d-, i-, g-, big
+         1       0  self-corrected  bag      d-, a-, g-, bag
+
+      Times  Letter pattern         Printed > heard
+          2  mixing up "b" and "d"  big > d-, bag > d-
+
+      """
+    expect run_command("score r.txt") == CommandResult { stdout }
+  })
+}
