@@ -1,0 +1,101 @@
+// These go from sounds as a teacher types them to the steps and the letter patterns.
+import ./attempts { Step }
+import ./confusions { Confusion }
+
+fn confusions_in(printed: Str, mark: Str) -> List<Confusion> {
+  attempts.parse(mark, printed).flat_map(step => {
+    if step is :wrong(attempt) { confusions.in_attempt(printed, attempt) } else { [] }
+  })
+}
+
+table Word | printed: Str | sounds: Str {
+  cat      | "cat"        | "c a t"
+  baby     | "Baby"       | "b a b y"
+  banana   | "banana"     | "b an an a"
+  shrimp   | "shrimp"     | "sh r i m p"
+  dogs     | "dog's"      | "d o g s"
+  dogs_too | "dogs"       | "d o g 's"
+  cant     | "can’t"      | "c a n't"
+  flip     | "flip-flop"  | "fl ip fl op"
+  morning  | "a.m"        | "a m"
+  title    | "Mr"         | "m is t er"
+  number   | "42"         | "for ty two"
+}
+
+table Joint | typed: Str {
+  comma     | "-, "
+  hyphen    | "-"
+  curly     | "\u{2011}"
+}
+
+// The child makes the word's next sound, or starts again.
+data Move { is_fresh_start: Bool, joint: Joint }
+
+test "right sounds are never a slip, however they're typed and wherever the child starts again" (
+  word: Word,
+  moves: List<Move>,
+) {
+  sounds = word.sounds.words().list()
+  var mark = "{sounds[0]}", next = 1
+  for move in moves {
+    if move.is_fresh_start or next == sounds.size { next = 0 }
+    mark += "{move.joint.typed}{sounds[next]}"
+    next += 1
+  }
+
+  expect attempts.parse("{mark}-", word.printed).all(step => step == :started)
+}
+
+type Sound = a | b | ab | ba | d
+
+// Whether the sounds can be cut into runs that each spell how the word starts.
+fn are_right(sounds: [Text], word: Str) -> Bool {
+  for cut in 0..sounds.size {
+    if word.starts_with(sounds[cut..].join("")) and are_right(sounds[..cut], word) { return true }
+  }
+
+  sounds.is_empty()
+}
+
+type Few = List<Sound> where 1 <= it.size <= 7
+
+test "any other sounds are a slip, with commas or only hyphens" (drawn: Few) {
+  word = each("baby", "abba", "babab", "bad")
+  sounds = drawn.map(sound => "{sound.name}")
+  steps = attempts.parse(sounds.join(each("-", "-, ")) + "-, {word}", word)
+  expect attempts.verdict(steps) == if are_right(sounds, word) { :right } else { :self_corrected }
+}
+
+test "any other step ends a run of sounds" {
+  between = each("R", "P", "T", "-", "?", "cot", "cat", "k-")
+  expect attempts.parse("c-, {between}, a-", "cat")[2] is :wrong(_)
+}
+
+test "a single wrong sound makes a pattern only if it's the mark's first" {
+  (wrong, shown): (Str, Confusion) =
+    each(("b-", :mixed_up("b", "d")), ("th-", :mixed_up("d", "th")))
+  expect confusions_in("dog", each("", "?, ", "pony, ", "P, ") + "{wrong}, o-, g-") == [shown]
+  expect confusions_in("dog", each("d-", "d-o", "zzip-", "d-, P", "d-, dog") + ", {wrong}") == []
+}
+
+test "the right sounds before a wrong one are no part of its pattern" {
+  before = each("", "s-", "s-t-", "st-s-t-", "s-, ", "s-, t-, s-t-")
+  slip = each("s-t-o-mp", "s-, t-o-mp", "s-, tomp-", "s-t-, omp-")
+  shown = confusions_in("stamp", before + slip)
+
+  // What's left of the word may be too little to compare.
+  expect shown == if slip.ends_with(" omp-") { [] } else { [:mixed_up("a", "o")] }
+}
+
+expect confusions_in("dog", "d-, bo-") == [:mixed_up("b", "d")]
+expect confusions_in("cat", "k-a-t, cat") == [:mixed_up("c", "k")]
+expect attempts.verdict(attempts.parse("c-, at, cat", "cat")) == :self_corrected
+expect attempts.verdict(attempts.parse(each("1-5", "15-") + ", 1.5", "1.5")) == :self_corrected
+expect attempts.verdict(attempts.parse("dogs", "dog's")) == :misread
+expect attempts.parse(each("-cat", "c-c-a-t", "c-a-c"), "cat") == [:started]
+expect attempts.parse("jack-oʼ-lantern", "jack-o'-lantern") == [:right]
+
+test "sounds that run into the whole word may be a stammer, and are still refused" {
+  (printed, mark) = each(("cat", "c-a-t-cat"), ("well-fed", "w-well-fed"), ("42", "f-forty-two"))
+  expect attempts.parse(mark, printed) fails attempts.Refusal { .. }
+}
