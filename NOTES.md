@@ -1,10 +1,8 @@
 # Notes
 
 ## Open questions about the spec
-- **Should a self-correction that was sounded out cost an error?** With `sounding out = error`, the
-  ticket's words would charge for `horse[house, h-, horse]` and `horse[h-, SC]`. But SPEC.md and
-  rule 2 say that a self-correction is never also an error, so they stay self-corrections and cost
-  nothing. That makes them cheaper than `horse[h-, horse]`, which has no slip.
+- **Should a longer sound that follows a wrong one make a pattern?** It's compared with the word's
+  start, so `big[d-, ig-, big]` counts as leaving out b, as well as mixing up b and d.
 
 ## Rules that must always hold
 1. Taking the marks out gives me back the printed passage, exactly.
@@ -26,6 +24,8 @@
 14. Counting sounding out never raises the accuracy, and changes no letter pattern or skill's
     figures.
 15. The mistakes that are listed for parents add up to the score's total.
+16. Right sounds are never a slip or a letter pattern, whether I type them with commas or only
+    hyphens.
 
 ## Other rules that a user would notice
 - The default rules are the usual ones for running records, and a rules file changes them.
@@ -40,9 +40,15 @@
 - Words can't be compared with figures such as 100, 3rd or 9:30. So `100[a hundred]` and
   `third[3rd]` are refused, unless another attempt follows or the word was told.
 - An attempt that ends in a hyphen, or has one at a place where the word doesn't, is sounding out.
-  It's a slip only if it isn't how the word starts. A word that's never said whole is misread.
+  A word that's never said whole is misread.
+- Sounds are only joined if no other step comes between them, and a wrong sound ends them too. So
+  the t- of `cot[c-, a-, t-, cot]` is a slip. Starting again means from the word's first letter.
+- Sounding out passes over the full stop of "a.m.", but not the point of 1.5.
+- The right sounds just before a wrong one are never reported as left out or added, as in
+  `camp[c-, omp-]` or `cot[c-o-c-a-t]`.
 - An attempt that ends in the word itself after a space, a hyphen or a dot is refused, as in
-  `horse[h-h-horse]`. It may have been a stammer, a self-correction or an insertion.
+  `horse[h-h-horse]`. It may have been a stammer, a self-correction or an insertion. But
+  `cat[c-c-a-t]` is only right sounds.
 - A code that's run together with something else, as in `[SC.]`, `[Rx2]` or `[h-T]`, is refused,
   and so is `[s.c.]`. Before a hyphen, as in `[T-]`, the same letters are a sound.
 - Only the code words that README.md lists are refused. `[self corrected]`, `[stop here]`,

@@ -1,17 +1,24 @@
 // What happened at one word, and the verdict on it.
 import unicode
+import ./sounds { Run }
 import ./spoken
 import ./words
 
 // Something that the child said. A part is the start of a word, or a word sounded out.
-pub data Attempt { said: Text, is_part: Bool }
+pub data Attempt {
+  said: Text,
+  is_part: Bool,
+  // For a part that isn't the mark's first, what the right sounds just before it spell, if
+  // anything.
+  sounds_before: Text? = none,
+}
 
 pub type Step =
   | right  // The child said the word.
   | wrong(Attempt)
   | unclear  // The child said something wrong, which the teacher didn't catch.
   | omitted
-  | started  // The child made the word's first sounds correctly.
+  | started  // The child made the word's first sounds correctly, or its next ones.
   | repeated
   | told      // The teacher said the word.
   | prompted  // The teacher gave a hint.
@@ -202,39 +209,50 @@ fn is_sounding_out(said: Str, printed: Str) -> Bool {
   is_unfinished(said) or not words.breaks(printed).has_all(words.breaks(said))
 }
 
-// Returns none if the attempt is wrong.
-fn compare_spellings(said: Str, printed: Str) -> Step? {
-  letters = words.spelling(said)
-  target = words.spelling(printed)
-  if is_sounding_out(said, printed) and target.starts_with(letters) { return :started }
-  if letters == target { :right } else { none }
+fn is_said_whole(said: Str, printed: Str) -> Bool {
+  words.spelling(said) == words.spelling(printed) and not is_sounding_out(said, printed)
 }
 
-// Whether an attempt ends in the word after a break, as h-h-horse does. The point of 1.5 is no
-// break.
-fn leads_up_to(said: Str, target: Str) -> Bool {
-  if is_unfinished(said) { return false }
-  words.spelling(said).ends_with(target) and unicode.char_indices(said).any(((at, c)) => {
+// Returns the end of an attempt if it spells the word after a break, as in h-h-horse. The point of
+// 1.5 is no break.
+fn word_at_end(said: Str, target: Str) -> Str? {
+  if is_unfinished(said) or not words.spelling(said).ends_with(target) { return none }
+  (start, gap) = try unicode.char_indices(said).list().last_where(((at, c)) => {
     is_break =
       c == ' ' or words.is_hyphen(c) or (c == '.' and not words.is_between_digits(said, at))
-    is_break and words.spelling(said[at..]) == target
+    at > 0 and is_break and words.spelling(said[at..]) == target
   })
+
+  said[start + gap.utf8_size()..]
 }
 
-fn parse_attempt(said: Str, printed: Str) -> Step {
+// Unlike c-c-a-t, c-cat may be more than sounding out.
+fn runs_into_word(said: Str, printed: Str) -> Bool {
+  word_at_end(said, words.spelling(printed)) is some(end) and is_said_whole(end, printed)
+}
+
+fn parse_attempt(said: Str, printed: Str, edit run: Run) -> Step {
   // Speech is never taken for a code.
   claim if succeeds { result is :right | :started | :wrong(_) }
 
   check_speech(said)
   aloud = spoken.aloud(printed)
-  said_aloud = if is_sounding_out(said, printed) { "{said}" } else { spoken.aloud(said) }
-  good = compare_spellings(said, printed) else compare_spellings(said_aloud, aloud)
-  if good is some(step) { return step }
+  is_part = is_sounding_out(said, printed)
+  said_aloud = if is_part { "{said}" } else { spoken.aloud(said) }
+  if is_said_whole(said, printed) or is_said_whole(said_aloud, aloud) { return :right }
+
+  sounds_before = if is_part { run.so_far() } else { none }
+  if is_part
+      and run.add(said)
+      and not runs_into_word(said, printed)
+      and not runs_into_word(said, aloud) {
+    return :started
+  }
 
   target = words.spelling(printed)
   targets = [target, words.spelling(aloud)]
   if said.words().any(word => targets.has(words.spelling(word)))
-      or targets.any(spelled => leads_up_to(said, spelled)) {
+      or targets.any(spelled => word_at_end(said, spelled) is not none) {
     fail Refusal {
       message: "\"{said}\" includes the word itself; "
         + "put commas between attempts, or use [+word]",
@@ -249,7 +267,7 @@ fn parse_attempt(said: Str, printed: Str) -> Step {
     }
   }
 
-  :wrong(Attempt { said, is_part: is_sounding_out(said, printed) })
+  :wrong(Attempt { said, is_part, sounds_before })
 }
 
 // On 1999, "nineteen ninety-nine" may be right. That only matters if the child ended on it unaided.
@@ -279,9 +297,9 @@ fn inside_quotes(typed: Str) -> Str? {
 
 // Reads a step that isn't a code. A word that may be meant as one needs quotes, unless it's the
 // printed word after another step, as in stop[shop, stop].
-fn parse_speech(typed: Str, printed: Str, is_first: Bool) -> Step {
-  if inside_quotes(typed) is some(said) { return parse_attempt(said, printed) }
-  step = parse_attempt(typed, printed) catch refusal {
+fn parse_speech(typed: Str, printed: Str, edit run: Run, is_first: Bool) -> Step {
+  if inside_quotes(typed) is some(said) { return parse_attempt(said, printed, edit run) }
+  step = parse_attempt(typed, printed, edit run) catch refusal {
     check_not_code_word(typed)  // For TOLD, naming the code is the more useful message.
     fail refusal
   }
@@ -305,8 +323,9 @@ fn split_at_commas(mark: Str) -> List<Str> {
 pub fn parse(mark: Str, printed: Str) -> List<Step> {
   claim if succeeds { result.size > 0 }
 
-  var steps = List<Step>(), has_corrected = false
+  var steps = List<Step>(), has_corrected = false, run = Run.new(printed)
   for part in split_at_commas(mark) {
+    if steps.last() != :started { run.interrupt() }
     match part.trim() {
       "" => fail Refusal { message: "this mark has an empty step" }
       "-" => steps.push(:omitted)
@@ -320,7 +339,7 @@ pub fn parse(mark: Str, printed: Str) -> List<Step> {
         has_corrected = true
         steps.push(:right)
       }
-      typed => steps.push(parse_speech(typed, printed, is_first: steps.is_empty()))
+      typed => steps.push(parse_speech(typed, printed, edit run, is_first: steps.is_empty()))
     }
   }
 

@@ -1,6 +1,7 @@
 // What one wrong attempt shows about the letters that a child finds hard.
 import ./alignment { Column }
 import ./attempts { Attempt }
+import ./sounds
 import ./words
 
 pub type Confusion =
@@ -105,36 +106,49 @@ fn in_column(column: Column) -> List<Confusion> {
   found
 }
 
+// A false start that carries on from right sounds, as omp- does after c- at "camp", hasn't left
+// them out.
+fn past_sounds_before(columns: [Column], attempt: Attempt) -> [Column] {
+  made = alignment.units(attempt.sounds_before else "").size
+  left_out = columns.find_where(column => column.said is not none) else columns.size
+  columns[min(made, left_out)..]
+}
+
+fn in_false_start(word: Str, printed: Str, attempt: Attempt) -> List<Confusion>? {
+  said = words.letters_of(sounds.since_fresh_start(attempt.said, word))
+  (printed_units, said_units) = (alignment.units(printed), alignment.units(said))
+
+  // A false start of one sound has nothing else to match, but it's still a misreading. After other
+  // sounds, there's no telling which letter it was meant for.
+  if said_units is [sound] {
+    if attempt.sounds_before is not none { return [] }
+    return in_column(Column { printed: printed_units.first(), said: sound })
+  }
+
+  columns = alignment.align_start(printed_units, said_units)
+  if is_near_miss(columns) {
+    past_sounds_before(columns, attempt).flat_map(in_column)
+  } else {
+    none
+  }
+}
+
 // Returns none for a guess that's too unlike the word to show anything.
 pub fn compare(word: Str, attempt: Attempt) -> List<Confusion>? {
   (word_spelling, attempt_spelling) = (words.spelling(word), words.spelling(attempt.said))
   (printed, said) = (words.letters_of(word_spelling), words.letters_of(attempt_spelling))
   if printed == said { return [] }
+  if attempt.is_part { return in_false_start(word, printed, attempt) }
+  if changed_ending(word_spelling, attempt_spelling) is some(ending) { return [:ending(ending)] }
+  if printed.char_list().sorted() == said.char_list().sorted() { return [:order] }
 
-  printed_units = alignment.units(printed)
-  said_units = alignment.units(said)
-  if attempt.is_part {
-    // A false start of one sound has nothing else to match, but it's still a misreading.
-    if said_units.size == 1 {
-      return in_column(Column { printed: printed_units.first(), said: said_units[0] })
-    }
-  } else if changed_ending(word_spelling, attempt_spelling) is some(ending) {
-    return [:ending(ending)]
-  } else if printed.char_list().sorted() == said.char_list().sorted() {
-    return [:order]
-  }
+  (printed_units, said_units) = (alignment.units(printed), alignment.units(said))
+  columns = alignment.align(printed_units, said_units)
 
-  columns = if attempt.is_part {
-    alignment.align_start(printed_units, said_units)
-  } else {
-    alignment.align(printed_units, said_units)
-  }
-
-  // A team may be misread as several units, as in cat for car. That mustn't make a guess of a whole
+  // A team may be misread as several units, as in cat for car. That mustn't make a guess of an
   // attempt that's no longer than its word.
   is_close = is_near_miss(columns)
-    or (not attempt.is_part
-      and said.char_count() <= printed.char_count()
+    or (said.char_count() <= printed.char_count()
       and 2 * shared_units(printed_units, said_units) >= printed_units.size)
   if is_close { columns.flat_map(in_column) } else { none }
 }

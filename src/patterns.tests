@@ -86,7 +86,9 @@ test "each confusion in any attempt is sighted, once for each place" (
   for steps in places.filter(steps => not steps.is_empty()) {
     file += "basket[{steps.map(step => step.typed).join(", ")}] "
     var shown = Set<Text>()
+    first_sound = steps.first_where(step => step is :false_start | :good_start)
     for step in steps.filter(step => step.shows != "") {
+      if step == :false_start and first_sound != :false_start { continue }
       for confusion in step.shows.split_text("; ") {
         if shown.add(confusion) {
           expected.push("{confusion} in {step.typed.replace("\"", "")}")

@@ -65,10 +65,14 @@ table Try      | typed: Str {
   corrected    | "?, SC"
 }
 
-fn steps_of(attempt: Try) -> List<Step> {
+fn steps_of(attempt: Try, before: [Try]) -> List<Step> {
   match attempt {
     :wrong | :wrong_number => [:wrong(Attempt { said: attempt.typed, is_part: false })]
-    :wrong_start => [:wrong(Attempt { said: attempt.typed, is_part: true })]
+    :wrong_start => {
+      is_first = not before.any(earlier => earlier is :start | :wrong_start)
+      sounds_before: Text? = if is_first { none } else { "" }
+      [:wrong(Attempt { said: attempt.typed, is_part: true, sounds_before })]
+    }
     :quoted => [:wrong(Attempt { said: "zoo", is_part: false })]
     :start => [:started]
     :whole | :quoted_whole => [:right]
@@ -114,6 +118,12 @@ fn Place.word(self) -> Text {
 
 fn Place.printed(self) -> Text { "{@punctuation.before}{@word()}{@punctuation.after}" }
 
+fn Place.steps(self) -> List<Step> {
+  var steps = List<Step>()
+  for at, attempt in @tries { steps += steps_of(attempt, @tries[..at]) }
+  steps
+}
+
 fn Place.marked(self) -> Text {
   if @tries.is_empty() { return @printed() }
   typed = @tries.map(attempt => attempt.typed).join(", ")
@@ -152,7 +162,7 @@ fn Teacher.mark_words(edit self, line: Line) {
     @meant.push(:word(Word {
       line: @line,
       printed: place.word(),
-      steps: place.tries.flat_map(steps_of),
+      steps: place.steps(),
       name: if place.word() is "Ben" | "Ben's" | "Ben’s" { "ben" } else { none },
     }))
 
@@ -180,11 +190,27 @@ fn Teacher.mark_line(edit self, line: Line) {
   @line += line.ending.lines
 }
 
+// Keeps whether sounds came before a false start, but not what they spell, which sounds.tests
+// covers.
+fn without_spelled_sounds(take events: List<Event>) -> List<Event> {
+  for edit event in events {
+    :word(word) = edit event else continue
+    for edit step in word.steps {
+      if edit step is :wrong(attempt) and attempt.sounds_before is not none {
+        attempt.sounds_before = ""
+      }
+    }
+  }
+
+  events
+}
+
 test "a file is read as just what the teacher meant" (lines: List<Line>) {
   var teacher = Teacher {}
   for line in lines { teacher.mark_line(line) }
   last_word: Event = :word(Word { line: teacher.line, printed: "Ben", name: "ben" })
-  expect reading.parse("[names: Ben]\n{teacher.file}Ben").events == teacher.meant + [last_word]
+  events = reading.parse("[names: Ben]\n{teacher.file}Ben").events
+  expect without_spelled_sounds(events) == teacher.meant + [last_word]
 }
 
 fn escaped(passage: Str) -> Text { passage.replace("[", "[[").replace("]", "]]") }

@@ -103,7 +103,7 @@ pub fn spelling(word: Str) -> Text {
 pub fn breaks(word: Str) -> Set<Int> {
   var found = Set<Int>(), letters = 0
   for c in unicode.name_key(word).chars {
-    if is_word_char(c) { letters += 1 }
+    if is_word_char(c) and not is_apostrophe(c) { letters += 1 }
     if is_hyphen(c) and c != soft_hyphen { found.add(letters) }
   }
 

@@ -1,0 +1,80 @@
+// Follows the sounds that a child makes at a word. Sounds are right if, joined, they spell how the
+// word starts, and the child may start again at any of them.
+import ./spoken
+import ./words
+
+// An apostrophe can't be heard.
+fn letters_in(text: Str) -> Text { words.spelling(text).replace("'", "") }
+
+fn split(said: Str) -> List<Text> {
+  words.with_plain_hyphens(said).split('-').map(letters_in).filter(sound => not sound.is_empty())
+}
+
+// One way to spell the word, and each place in it that the sounds may have reached. After b-a-b,
+// the child may be one letter into "baby", or three.
+type Form { letters: Text, ends: List<Size> = [] }
+
+// The full stop of a.m. is no sound, but the point of 1.5 is.
+fn Form.end_of(self, sound: Str, from: Size) -> Size? {
+  is_gap = @letters.get(from) == '.' and not words.is_between_digits(@letters, from)
+  start = if is_gap { from + 1 } else { from }
+  if @letters[start..].starts_with(sound) { start + sound.size } else { none }
+}
+
+// The sounds that have been typed one after another in a mark.
+pub type Run { forms: List<Form>, has_begun: Bool = false }
+
+pub fn Run.new(printed: Str) -> Run {
+  Run {
+    forms: [printed, spoken.aloud(printed)[..]].map(form => Form { letters: letters_in(form) }),
+  }
+}
+
+// Returns whether the sound is right.
+fn Run.add_sound(edit self, sound: Str) -> Bool {
+  for edit form in @forms {
+    form.ends.push(0)
+    form.ends = form.ends.filter_map(from => form.end_of(sound, from))
+  }
+
+  @forms.any(form => not form.ends.is_empty())
+}
+
+// Returns whether all the sounds of an attempt such as c-a-t are right.
+pub fn Run.add(edit self, said: Str) -> Bool {
+  @has_begun = true
+  for sound in split(said) {
+    if not @add_sound(sound) { return false }
+  }
+
+  true
+}
+
+// The next sound will have to start the word again.
+pub fn Run.interrupt(edit self) {
+  for edit form in @forms { form.ends.clear() }
+}
+
+fn Run.longest(self) -> Text {
+  starts = @forms.map(form => "{form.letters[..form.ends.max() else 0]}")
+  starts.max_by(start => start.size) else panic("a word has two forms")
+}
+
+// Returns as much of the word as the next sound may carry on from, or none before the first sound.
+pub fn Run.so_far(self) -> Text? {
+  if @has_begun { @longest() } else { none }
+}
+
+// Leaves out the right sounds that the child gave up in order to start again. So at "cot",
+// c-o-c-a-t is cat.
+pub fn since_fresh_start(said: Str, printed: Str) -> Text {
+  sounds = split(said)
+  if sounds.size < 3 { return sounds.join("") }
+  var run = Run.new(printed)
+  for at, sound in sounds {
+    start = run.longest()
+    if not run.add_sound(sound) { return start + sounds[at..].join("") }
+  }
+
+  run.longest()
+}
