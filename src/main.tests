@@ -677,3 +677,13 @@ test "of single wrong sounds, only a mark's first makes a pattern" with scenario
     expect run_command("score r.txt") == CommandResult { stdout }
   })
 }
+
+test "a match score in words is refused, whether it's right or wrong" with scenarios {
+  (printed, said) = each(("2-1", "twenty-one"), ("5-7", "five to seven"), ("10-2", "ten two"))
+  with_tool(() => {
+    write_file("r.txt", "We won {printed}[{said}] today.\n")
+    stderr = "marks: r.txt:1:{printed.size + 8}: can't tell if \"{said}\" is \"{printed}\"; "
+      + "write numbers the way that the passage does, or ? for a wrong one\n"
+    expect run_command("score r.txt") == CommandResult { exit_code: 1, stderr }
+  })
+}

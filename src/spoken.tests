@@ -74,3 +74,6 @@ test "a false start isn't taken for the short form of the word" {
   (printed, short) = each(("doctor", "dr"), ("mister", "mr"), ("missus", "mrs"), ("twelve", "12"))
   expect on_word(printed, each("{short}-", "{short[..1]}-{short[1..]}")) == :misread
 }
+
+expect on_word("2-1", "twenty-one, 2-1") == :self_corrected
+expect on_word("1-0", "10") == :misread
