@@ -77,3 +77,24 @@ test "a false start isn't taken for the short form of the word" {
 
 expect on_word("2-1", "twenty-one, 2-1") == :self_corrected
 expect on_word("1-0", "10") == :misread
+
+test "figures with a hyphen between digits are never the number that their digits make" {
+  (left, right) = (each(0..=12), each(0..=9))
+  score = "{left}{each("-", "\u{2011}")}{right}"
+  expect on_word(score, each("{left}-{right}", "{left} {right}", "{left} - {right}")) == :right
+  expect on_word(score, "{left}-, {right}-, {score}") == :right
+  expect on_word(score, "{left}{right}") == :misread
+  expect on_word(score, "{left}{right}{each("", "-")}, {score}") == :self_corrected
+
+  in_words = counting().get(10 * left + right) else "a hundred"
+  expect attempts.parse(in_words, score) fails Refusal { .. }
+  expect attempts.parse("{counting()[left]} to {counting()[right]}", score) fails Refusal { .. }
+  expect on_word(score, "{in_words}, {score}") == :self_corrected
+}
+
+expect on_word("12-3", each("1-23", "1 23", "123")) != :right
+expect on_word("1-0", each("5-10", "10 men")) == :misread
+
+// A number may still be sounded out digit by digit, and a hyphen that can't be seen parts nothing.
+expect on_word("21", "2-1, 21") == :right
+expect on_word("2\u{ad}1", each("21", "twenty-one")) == :right
