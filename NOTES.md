@@ -33,11 +33,13 @@
   separates words, so a word that's hyphenated across two lines is two. & is no word.
 - An attempt is compared with its word without regard to capitals, hyphens, spaces, or a full stop
   or apostrophe at either end. Accents count, and so do apostrophes inside the word.
+- Figures with a hyphen between digits aren't a whole number. So `1-0[10]` is misread, though
+  `1-0[1 0]` is right. `21[2-1, 21]` is sounding out.
 - Attempts go by spelling, and not by sound. `St.[um, street]`, `café[caff, cafe]` and
   `can't[can, cant]` each cost an error, and `knee[n-, knee]` is a self-correction.
 - In a mark too, a comma or a colon between digits is part of a number, and 1000 is the same as
   1,000. `12[21,12]` is refused, since it could be one attempt or two.
-- Words can't be compared with figures such as 100, 3rd or 9:30. So `100[a hundred]` and
+- Words can't be compared with figures such as 100, 3rd, 2-1 or 9:30. So `100[a hundred]` and
   `third[3rd]` are refused, unless another attempt follows or the word was told.
 - An attempt that ends in a hyphen, or has one at a place where the word doesn't, is sounding out.
   A word that's never said whole is misread.

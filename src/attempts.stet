@@ -209,8 +209,12 @@ fn is_sounding_out(said: Str, printed: Str) -> Bool {
   is_unfinished(said) or not words.breaks(printed).has_all(words.breaks(said))
 }
 
+// A space will do for the hyphen of 2-1, as for any other.
 fn is_said_whole(said: Str, printed: Str) -> Bool {
-  words.spelling(said) == words.spelling(printed) and not is_sounding_out(said, printed)
+  target = words.spelling(printed)
+  is_same = words.spelling(said) == target
+    or (target.has('-') and words.spelling(said.replace(" ", "-")) == target)
+  is_same and not is_sounding_out(said, printed)
 }
 
 // Returns the end of an attempt if it spells the word after a break, as in h-h-horse. The point of
@@ -272,9 +276,17 @@ fn parse_attempt(said: Str, printed: Str, edit run: Run) -> Step {
 
 // On 1999, "nineteen ninety-nine" may be right. That only matters if the child ended on it unaided.
 fn check_last_attempt(steps: [Step], printed: Str) {
-  if not steps.has(:told)
-      and steps.last_where(step => step is not :repeated | :started) is some(:wrong(attempt))
-      and spoken.may_be_same_number(attempt.said, printed) {
+  if steps.has(:told) { return }
+  some(:wrong(attempt)) = steps.last_where(step => step is not :repeated | :started) else return
+
+  // In a part such as 1-2, a hyphen only comes between sounds.
+  said = if attempt.is_part {
+    words.with_plain_hyphens(attempt.said).replace("-", " ")
+  } else {
+    attempt.said
+  }
+
+  if spoken.may_be_same_number(said, printed) {
     fail Refusal {
       message: "can't tell if \"{attempt.said}\" is \"{printed}\"; "
         + "write numbers the way that the passage does, or ? for a wrong one",

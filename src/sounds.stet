@@ -14,9 +14,10 @@ fn split(said: Str) -> List<Text> {
 // the child may be one letter into "baby", or three.
 type Form { letters: Text, ends: List<Size> = [] }
 
-// The full stop of a.m. is no sound, but the point of 1.5 is.
+// The hyphen of 2-1 and the full stop of a.m. are no sounds, but the point of 1.5 is.
 fn Form.end_of(self, sound: Str, from: Size) -> Size? {
-  is_gap = @letters.get(from) == '.' and not words.is_between_digits(@letters, from)
+  next = @letters.get(from)
+  is_gap = next == '-' or (next == '.' and not words.is_between_digits(@letters, from))
   start = if is_gap { from + 1 } else { from }
   if @letters[start..].starts_with(sound) { start + sound.size } else { none }
 }

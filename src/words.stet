@@ -87,12 +87,19 @@ const edge_punctuation = ascii_set(".'")
 
 // Returns the letters that a listener would go by. Capitals, hyphens, spaces and the way an accent
 // or an apostrophe was typed make no difference. Nor does punctuation at either end, which `find`
-// leaves out of Mr. and dogs', but a teacher would type.
+// leaves out of Mr. and dogs', but a teacher would type. A hyphen between digits stays, since 2-1
+// isn't 21.
 pub fn spelling(word: Str) -> Text {
   key = unicode.name_key(word)
-  var letters = ""
+  var letters = "", is_after_hyphen = false
   for (at, c) in unicode.char_indices(key) {
+    if is_hyphen(c) and c != soft_hyphen { is_after_hyphen = true }
     if is_hyphen(c) or c.is_space() or is_thousands_comma(key, at) { continue }
+    if is_after_hyphen and c.is_digit() and letters.bytes.last() is some('0'..='9') {
+      letters.push('-')
+    }
+
+    is_after_hyphen = false
     letters.push_char(if is_apostrophe(c) { '\'' } else { c })
   }
 
