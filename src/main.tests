@@ -687,3 +687,23 @@ test "a match score in words is refused, whether it's right or wrong" with scena
     expect run_command("score r.txt") == CommandResult { exit_code: 1, stderr }
   })
 }
+
+test "a false start that drops part of a blend is leaving it out" with scenarios {
+  with_tool(() => {
+    write_file(
+      "r.txt",
+      """
+        The train[ta-, train] is grey[ge-, grey] and the tray[ta-, tray] is green[ge-, green].
+        Its strap[sa-, strap] will stay[sa-, stay] on.
+
+        """,
+    )
+    stdout = """
+      Times  Letter pattern   Printed > heard
+          5  leaving out "r"  train > ta-, grey > ge-, tray > ta-, green > ge-, ...
+          2  leaving out "t"  strap > sa-, stay > sa-
+
+      """
+    expect run_command("patterns r.txt") == CommandResult { stdout }
+  })
+}
