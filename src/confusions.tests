@@ -108,3 +108,24 @@ test "a longer attempt, or a false start, has to share half of its own letters a
 
 // The cheapest alignment pairs the m with the p, though the attempt has an m.
 expect shown_by("arm", "map").has(:team("ar"))
+
+test "a false start that drops some of a blend leaves out just that, wherever it stops" {
+  blend = each("t r", "g l", "s t r", "s p l", "sh r", "th r", "s ch", "s qu", "s ph r").words()
+  rest = each("ap", "ain", "ay", "een", "ight", "oughs", "y", "arch", "ème")
+  var printed = "", said = "", dropped = List<Confusion>()
+  for unit in blend {
+    printed += unit
+    if each(true, false) { said += unit } else { dropped.push(:left_out(unit)) }
+  }
+
+  if said.is_empty() or dropped.is_empty() { return }
+  said += each("", "-") + rest.first_chars(each(1..=rest.char_count()))
+  expect shown_by(printed + rest, "{said}-") == dropped
+}
+
+test "any other false start is lined up as usual" {
+  expect shown_by("strap", "stup-") == [:left_out("r"), :mixed_up("a", "u")]
+  expect shown_by("shrub", "sru-") == [:mixed_up("s", "sh"), :team("sh")]
+  expect shown_by("train", "a-") == [:mixed_up("a", "t")]
+  expect shown_by("stop", "t-") == [:mixed_up("s", "t")]
+}

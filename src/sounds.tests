@@ -99,3 +99,8 @@ test "sounds that run into the whole word may be a stammer, and are still refuse
   (printed, mark) = each(("cat", "c-a-t-cat"), ("well-fed", "w-well-fed"), ("42", "f-forty-two"))
   expect attempts.parse(mark, printed) fails attempts.Refusal { .. }
 }
+
+test "a blend's dropped letter is found after right sounds too" {
+  mark = each("s-, sta-", "st-, sta-", "s-, ta-", "s-, t-a-", "s-t-s-t-a-")
+  expect confusions_in("strain", mark) == [:left_out("r")]
+}
