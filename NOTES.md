@@ -94,6 +94,10 @@
   at another place still counts.
 - Patterns go by spelling too. The n- of `knee[n-, knee]` counts toward one, and the doubled
   consonant of `hoping[hopping]` doesn't.
+- A false start that drops some of the starting blend's letters or teams, and goes on rightly into
+  the vowel, counts only as leaving out each of those, even if it stops inside a team. So
+  `splash[sa-]` leaves out p and l. One that drops the whole blend, splits one of its teams or goes
+  wrong later is lined up like any other.
 - Punctuation inside a word is no part of a letter pattern, except in the ending 's.
 - A name counts toward the patterns at one place in a reading, and not after it has cost an error,
   unless the school charges for names every time.

@@ -1,6 +1,7 @@
 // What one wrong attempt shows about the letters that a child finds hard.
 import ./alignment { Column }
 import ./attempts { Attempt }
+import ./skills
 import ./sounds
 import ./words
 
@@ -114,6 +115,22 @@ fn past_sounds_before(columns: [Column], attempt: Attempt) -> [Column] {
   columns[min(made, left_out)..]
 }
 
+// Lines up just the starting blend, if the false start keeps some of it and goes on rightly into
+// the vowel. That goes by letters, since the child may stop inside a team, as in ta- for "train".
+fn align_blend(printed: Str, said: Str) -> List<Column>? {
+  blend = try skills.starting_blend(printed)
+  var columns = List<Column>(), at = 0, rest = said
+  for unit in alignment.units(printed) {
+    if at >= blend.size { break }
+    at += unit.size
+    is_kept = rest.starts_with(unit)
+    if is_kept { rest = rest[unit.size..] }
+    columns.push(Column { printed: unit, said: if is_kept { unit } else { none } })
+  }
+
+  if 0 < rest.size < said.size and printed[at..].starts_with(rest) { columns } else { none }
+}
+
 fn in_false_start(word: Str, printed: Str, attempt: Attempt) -> List<Confusion>? {
   said = words.letters_of(sounds.since_fresh_start(attempt.said, word))
   (printed_units, said_units) = (alignment.units(printed), alignment.units(said))
@@ -123,6 +140,12 @@ fn in_false_start(word: Str, printed: Str, attempt: Attempt) -> List<Confusion>?
   if said_units is [sound] {
     if attempt.sounds_before is not none { return [] }
     return in_column(Column { printed: printed_units.first(), said: sound })
+  }
+
+  if align_blend(printed, said) is some(blend) {
+    return past_sounds_before(blend, attempt).filter_map(column => {
+      if column.said is none { :left_out(try column.printed) } else { none }
+    })
   }
 
   columns = alignment.align_start(printed_units, said_units)

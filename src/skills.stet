@@ -28,7 +28,7 @@ fn long_vowel(letters: Str) -> u8? {
   if has_silent_e { vowel } else { none }
 }
 
-fn starting_blend(letters: Str) -> Str? {
+pub fn starting_blend(letters: Str) -> Str? {
   start = letters[..letters.bytes.skip(0, consonants)]
   is_blend = 2 <= start.size < letters.size and alignment.units(start).size > 1
   if is_blend { start } else { none }
