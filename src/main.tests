@@ -707,3 +707,57 @@ test "a false start that drops part of a blend is leaving it out" with scenarios
     expect run_command("patterns r.txt") == CommandResult { stdout }
   })
 }
+
+test "whole attempts at short and hyphenated words are tries" with scenarios {
+  with_tool(() => {
+    write_file(
+      "r.txt",
+      """
+        The car[cat] is far[fat] from the jar[jam]. Mark parks a dark cart in the yard.
+        A cow[cot] and an owl[bird] saw[sat] the toy[teddy].
+        The grown-up[gown-up] had a flip-flop[fip-flop].
+
+        """,
+    )
+    stdout = """
+      Missed  Chances  Verdict  Skill            Printed > heard
+           3        8  teach    ar               car > cat, far > fat, jar > jam
+           2        3  teach    starting blends  grown-up > gown-up, flip-flop > fip-flop
+           1        1  unsure   aw               saw > sat
+           1        2  unsure   ow               cow > cot
+
+      """
+    expect run_command("phonics r.txt") == CommandResult { stdout }
+  })
+}
+
+test "a whole attempt with a hyphen isn't charged as sounding out" with scenarios {
+  with_tool(() => {
+    write_file(
+      "r.txt",
+      """
+        A grown-up[gown-up, P, grown-up] had 42[twenty-four, P, forty-two] pens
+        and 12[twenty-one, P, twelve] flip-flops[fl-ip, flip-flops].
+
+        """,
+    )
+    write_file("school.txt", "prompts = no error\nsounding out = error\n")
+    stdout = """
+      Words             8
+      Errors            1 (rate 1:8)
+      Self-corrections  0
+      Accuracy          87.5%
+      Level             hard
+
+      Line  Errors  Result       Printed     Heard
+         1       0  prompted     grown-up    gown-up, (prompt), grown-up
+         1       0  prompted     42          twenty-four, (prompt), 42
+         2       0  prompted     12          twenty-one, (prompt), 12
+         2       1  sounded out  flip-flops  (sounded out), flip-flops
+
+      No letter pattern caused trouble more than once.
+
+      """
+    expect run_command("score r.txt --rules school.txt") == CommandResult { stdout }
+  })
+}
