@@ -179,3 +179,28 @@ test "quotes have to go around one whole attempt" {
   mark = each(`"`, `""`, `"house`, `house”`, `"house".`, `""house""`, `"a" "b"`, `"house, hose"`)
   expect parse(mark, "horse") fails Refusal { .. }
 }
+
+test "a word that's misread at any one letter is whole, unless it gains a hyphen" {
+  printed = each("grown-up", "flip-flop", "merry-go-round", "T\u{2011}shirt", "horse")
+  letters = printed.lower_ascii().char_list().map(c => "{c}")
+  at = each(0..letters.size)
+  slip = each("", "z", "z{letters[at]}", "{letters[at]}z")
+  said = letters[..at].join("") + slip + letters[at + 1..].join("")
+
+  // This only takes out a hyphen.
+  if words.spelling(said) == words.spelling(printed) { return }
+  expect parse(said, printed) == [:wrong(Attempt { said, is_part: false })]
+  broken = each("{said}-", "z-{said}-z")
+  expect parse(broken, printed) == [:wrong(Attempt { said: broken, is_part: true })]
+}
+
+test "a whole attempt isn't taken for right sounds, though its halves start the word" {
+  (printed, said) = each(("choo-choo", "cho-cho"), ("77", "seven-seven"), ("yo-yos", "yo-yo"))
+  expect parse(each("", "R, ") + said, printed).last() == :wrong(Attempt { said, is_part: false })
+}
+
+test "right sounds needn't have more hyphens than their word" {
+  (printed, mark) =
+    each(("flip-flop", "fl-ip"), ("flip-flop", "fl-ip, fl-op"), ("x-ray", "x-, r-ay"))
+  expect parse(mark, printed).all(step => step == :started)
+}

@@ -98,3 +98,17 @@ expect on_word("1-0", each("5-10", "10 men")) == :misread
 // A number may still be sounded out digit by digit, and a hyphen that can't be seen parts nothing.
 expect on_word("21", "2-1, 21") == :right
 expect on_word("2\u{ad}1", each("21", "twenty-one")) == :right
+
+fn is_whole(printed: Str, said: Str) -> Bool {
+  attempts.parse("{said}, SC", printed)[0] is :wrong(attempt) and not attempt.is_part
+}
+
+test "a wrong number in words is a whole attempt" {
+  said = each(counting() + ["twenty-first", "a hundred and sixty-one", "two-and-a-half"])
+  for printed in ["42", "12", "twelve", "150", "horse"] {
+    if said is not "forty-two" | "twelve" { expect is_whole(printed, said) }
+  }
+}
+
+expect not is_whole("42", each("twenty-", "twenty-four-", "twen-ty", "a-ten", "twenty-f"))
+expect attempts.parse("2-1", "twenty-one") fails Refusal { .. }
