@@ -3,6 +3,9 @@
 ## Open questions about the spec
 - **Should a longer sound that follows a wrong one make a pattern?** It's compared with the word's
   start, so `big[d-, ig-, big]` counts as leaving out b, as well as mixing up b and d.
+- **Is fl-op a whole attempt in `flip-flop[fl-ip, fl-op, flip-flop]`?** It has no more hyphens than
+  the word, but by rule 16 it's right sounds, as is any attempt with a hyphen that carries straight
+  on from right sounds. One that would have to start again, as in `choo-choo[cho-cho]`, is whole.
 
 ## Rules that must always hold
 1. Taking the marks out gives me back the printed passage, exactly.
@@ -42,7 +45,8 @@
 - Words can't be compared with figures such as 100, 3rd, 2-1 or 9:30. So `100[a hundred]` and
   `third[3rd]` are refused, unless another attempt follows or the word was told.
 - An attempt that ends in a hyphen, or has one at a place where the word doesn't, is sounding out.
-  A word that's never said whole is misread.
+  But if it doesn't end in one, and isn't how the word starts, it's whole when it has no more
+  hyphens than the word, or is a number in words. A word that's never said whole is misread.
 - Sounds are only joined if no other step comes between them, and a wrong sound ends them too. So
   the t- of `cot[c-, a-, t-, cot]` is a slip. Starting again means from the word's first letter.
 - Sounding out passes over the full stop of "a.m.", but not the point of 1.5.

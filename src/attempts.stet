@@ -205,8 +205,17 @@ fn is_unfinished(said: Str) -> Bool {
   said.char_list().last() is some(last) and words.is_hyphen(last)
 }
 
-fn is_sounding_out(said: Str, printed: Str) -> Bool {
+// Whether an attempt ends in a hyphen, or has one where the word doesn't.
+fn is_broken_up(said: Str, printed: Str) -> Bool {
   is_unfinished(said) or not words.breaks(printed).has_all(words.breaks(said))
+}
+
+fn hyphens_in(text: Str) -> Int { words.with_plain_hyphens(text).count("-") }
+
+// A wrong letter moves a word's hyphen, as in gown-up, and twenty-four has one of its own.
+fn may_be_whole(said: Str, printed: Str) -> Bool {
+  not is_unfinished(said)
+    and (hyphens_in(said) <= hyphens_in(printed) or spoken.is_number_in_words(said))
 }
 
 // A space will do for the hyphen of 2-1, as for any other.
@@ -214,7 +223,7 @@ fn is_said_whole(said: Str, printed: Str) -> Bool {
   target = words.spelling(printed)
   is_same = words.spelling(said) == target
     or (target.has('-') and words.spelling(said.replace(" ", "-")) == target)
-  is_same and not is_sounding_out(said, printed)
+  is_same and not is_broken_up(said, printed)
 }
 
 // Returns the end of an attempt if it spells the word after a break, as in h-h-horse. The point of
@@ -241,15 +250,19 @@ fn parse_attempt(said: Str, printed: Str, edit run: Run) -> Step {
 
   check_speech(said)
   aloud = spoken.aloud(printed)
-  is_part = is_sounding_out(said, printed)
-  said_aloud = if is_part { "{said}" } else { spoken.aloud(said) }
+  is_broken = is_broken_up(said, printed)
+  said_aloud = if is_broken { "{said}" } else { spoken.aloud(said) }
   if is_said_whole(said, printed) or is_said_whole(said_aloud, aloud) { return :right }
 
+  is_part = is_broken and not may_be_whole(said, printed)
   sounds_before = if is_part { run.so_far() } else { none }
-  if is_part
-      and run.add(said)
-      and not runs_into_word(said, printed)
-      and not runs_into_word(said, aloud) {
+  has_right_sounds = if is_part {
+    run.add(said)
+  } else {
+    hyphens_in(said) > 0 and run.add_straight(said, may_start_again: is_broken)
+  }
+
+  if has_right_sounds and not runs_into_word(said, printed) and not runs_into_word(said, aloud) {
     return :started
   }
 

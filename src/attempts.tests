@@ -190,7 +190,7 @@ test "a word that's misread at any one letter is whole, unless it gains a hyphen
   // This only takes out a hyphen.
   if words.spelling(said) == words.spelling(printed) { return }
   expect parse(said, printed) == [:wrong(Attempt { said, is_part: false })]
-  broken = each("{said}-", "z-{said}-z")
+  broken = each("{said}z-", "z-{said}-z")
   expect parse(broken, printed) == [:wrong(Attempt { said: broken, is_part: true })]
 }
 

@@ -32,9 +32,9 @@ pub fn Run.new(printed: Str) -> Run {
 }
 
 // Returns whether the sound is right.
-fn Run.add_sound(edit self, sound: Str) -> Bool {
+fn Run.add_sound(edit self, sound: Str, may_start_again: Bool) -> Bool {
   for edit form in @forms {
-    form.ends.push(0)
+    if may_start_again { form.ends.push(0) }
     form.ends = form.ends.filter_map(from => form.end_of(sound, from))
   }
 
@@ -45,9 +45,20 @@ fn Run.add_sound(edit self, sound: Str) -> Bool {
 pub fn Run.add(edit self, said: Str) -> Bool {
   @has_begun = true
   for sound in split(said) {
-    if not @add_sound(sound) { return false }
+    if not @add_sound(sound, may_start_again: true) { return false }
   }
 
+  true
+}
+
+// The same for an attempt that may be whole. It's only taken for sounds if it's right with no fresh
+// start inside it, as fl-ip is at "flip-flop", and cho-cho isn't at "choo-choo".
+pub fn Run.add_straight(edit self, said: Str, may_start_again: Bool) -> Bool {
+  for at, sound in split(said) {
+    if not @add_sound(sound, may_start_again and at == 0) { return false }
+  }
+
+  @has_begun = true
   true
 }
 
@@ -74,7 +85,7 @@ pub fn since_fresh_start(said: Str, printed: Str) -> Text {
   var run = Run.new(printed)
   for at, sound in sounds {
     start = run.longest()
-    if not run.add_sound(sound) { return start + sounds[at..].join("") }
+    if not run.add_sound(sound, may_start_again: true) { return start + sounds[at..].join("") }
   }
 
   run.longest()

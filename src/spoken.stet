@@ -42,9 +42,18 @@ fn is_number_word(word: Str) -> Bool {
   })
 }
 
-fn has_number_word(text: Str) -> Bool {
+fn spelled_words(text: Str) -> List<Text> {
   spaced = text.char_list().map(c => if words.is_hyphen(c) { " " } else { "{c}" }).join("")
-  spaced.words().any(word => is_number_word(words.spelling(word)))
+  spaced.words().map(word => words.spelling(word))
+}
+
+fn has_number_word(text: Str) -> Bool { spelled_words(text).any(word => is_number_word(word)) }
+
+// This includes twenty-first, "a hundred and sixty-one" and nineteen-oh-five, but not a-ten.
+pub fn is_number_in_words(text: Str) -> Bool {
+  said = spelled_words(text.trim_prefix("a ").trim_prefix("A "))
+  [said.first(), said.last()].all(end => end is some(word) and is_number_word(word))
+    and said.all(word => is_number_word(word) or word is "and" | "a" | "point" | "oh")
 }
 
 fn has_figures(text: Str) -> Bool { aloud(text).bytes.any(u8.is_digit) }
