@@ -761,3 +761,34 @@ test "a whole attempt with a hyphen isn't charged as sounding out" with scenario
     expect run_command("score r.txt --rules school.txt") == CommandResult { stdout }
   })
 }
+
+test "the table shows a ? only where the teacher wrote one" with scenarios {
+  with_tool(() => {
+    write_file(
+      "r.txt",
+      """
+        We won 2-1[twenty-one, 2-1] and lost 1-0[10].
+        The horse[T, SC] and the hen[h-, SC] saw a pig[?, SC].
+
+        """,
+    )
+    stdout = """
+      Words             14
+      Errors            2 (rate 1:7)
+      Self-corrections  3 (rate 1:2)
+      Accuracy          85.7%
+      Level             hard
+
+      Line  Errors  Result          Printed  Heard
+         1       0  self-corrected  2-1      twenty-one, 2-1
+         1       1  misread         1-0      10
+         2       1  told            horse    (told), horse
+         2       0  self-corrected  hen      (sounded out), hen
+         2       0  self-corrected  pig      ?, pig
+
+      No letter pattern caused trouble more than once.
+
+      """
+    expect run_command("score r.txt") == CommandResult { stdout }
+  })
+}
