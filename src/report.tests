@@ -45,3 +45,24 @@ test "a skill's examples are each shown once, and cut short" {
 
     """
 }
+
+table Typed | mark: Str  | heard: Str {
+  wrong     | "house"    | "house"
+  sound     | "z-"       | "z-"
+  start     | "h-"       | "(sounded out)"
+  whole     | "horse"    | "horse"
+  corrected | "SC"       | "horse"
+  unclear   | "?"        | "?"
+  omitted   | "-"        | "-"
+  repeated  | "R"        | "(repeat)"
+  told      | "T"        | "(told)"
+  prompted  | "P, horse" | "(prompt), horse"
+}
+
+test "what was heard is the steps that the teacher wrote, and nothing else" (drawn: List<Typed>) {
+  // With a repeat, even a word that's read right has a row.
+  steps = drawn + [:repeated]
+  report = report_on("horse[{steps.map(step => step.mark).join(", ")}]")
+  row = report.cut_text("Heard\n").1?.lines().first() else panic("no row")
+  expect row.cut_text("  horse ").1?.trim() == steps.map(step => step.heard).join(", ")
+}
