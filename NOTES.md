@@ -63,7 +63,8 @@
   is a self-correction.
 - Quotes go around one whole attempt, with any full stop inside them, and the two needn't be of the
   same kind. A code or an insertion in quotes is refused.
-- `[SC]` with no slip written before it is still a self-correction.
+- `[SC]` with no slip written before it is still a self-correction. The table's Heard column shows
+  `?` only where I wrote one.
 - A word that's corrected and then misread again is one error, and no self-correction.
 - Help that comes after the child has a word right for good costs nothing, and doesn't undo a
   self-correction.

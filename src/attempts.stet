@@ -16,7 +16,8 @@ pub data Attempt {
 pub type Step =
   | right  // The child said the word.
   | wrong(Attempt)
-  | unclear  // The child said something wrong, which the teacher didn't catch.
+  | unclear    // The child said something wrong, which the teacher didn't catch.
+  | unwritten  // The slip that an SC implies, where none was written down.
   | omitted
   | started  // The child made the word's first sounds correctly, or its next ones.
   | repeated
@@ -35,7 +36,7 @@ pub type Verdict =
   | inserted     // this for an insertion,
   | skipped      // and this for a whole line.
 
-pub fn Step.is_slip(self) -> Bool { self is :wrong(_) | :unclear | :omitted }
+pub fn Step.is_slip(self) -> Bool { self is :wrong(_) | :unclear | :unwritten | :omitted }
 
 // Returns the position of the attempt at which the child got the word right for good.
 fn settled_at(steps: [Step]) -> Size? {
@@ -47,17 +48,22 @@ fn settled_at(steps: [Step]) -> Size? {
 pub spec fn is_corrected_unaided(steps: [Step]) -> Bool {
   any at in 0..steps.size {
     steps[at] is :right
-      and (any before in 0..at { steps[before] is :wrong(_) | :unclear | :omitted })
+      and (any before in 0..at {
+        steps[before] is :wrong(_) | :unclear | :unwritten | :omitted
+      })
       and (every before in 0..at { steps[before] is not :told | :prompted })
-      and (every after in at..steps.size { steps[after] is not :wrong(_) | :unclear | :omitted })
+      and (every after in at..steps.size {
+        steps[after] is not :wrong(_) | :unclear | :unwritten | :omitted
+      })
   }
 }
 
 // The child said the word at one of the first `count` steps, and never slipped after that.
 spec fn is_right_for_good(steps: [Step], count: Int) -> Bool {
   any at in 0..min(count, steps.size) {
-    steps[at] is :right
-      and every after in at..steps.size { steps[after] is not :wrong(_) | :unclear | :omitted }
+    steps[at] is :right and every after in at..steps.size {
+      steps[after] is not :wrong(_) | :unclear | :unwritten | :omitted
+    }
   }
 }
 
@@ -76,7 +82,7 @@ pub fn verdict(steps: [Step]) -> Verdict {
   // Between them, these leave just one verdict for any steps.
   spec is_told = needed_help(steps, :told)
   spec is_unread = not is_told and not is_read(steps)
-  spec was_tried = any step in steps { step is :wrong(_) | :unclear | :started }
+  spec was_tried = any step in steps { step is :wrong(_) | :unclear | :unwritten | :started }
   claim (result == :told) == is_told
   claim (result == :misread) == (is_unread and was_tried)
   claim (result == :omitted) == (is_unread and not was_tried)
@@ -88,7 +94,7 @@ pub fn verdict(steps: [Step]) -> Verdict {
   // A slip that's never put right is never let off, and a word with no slip or help is never
   // blamed.
   claim every at, step in steps {
-    if step is :wrong(_) | :unclear | :omitted and not steps[at..].has(:right) {
+    if step is :wrong(_) | :unclear | :unwritten | :omitted and not steps[at..].has(:right) {
       result is :misread | :omitted | :told
     }
   }
@@ -99,7 +105,7 @@ pub fn verdict(steps: [Step]) -> Verdict {
   struggle = steps[..settled else steps.size]
   if struggle.has(:told) { return :told }
   if settled is none {
-    if steps.any(step => step is :wrong(_) | :unclear | :started) { return :misread }
+    if steps.any(step => step is :wrong(_) | :unclear | :unwritten | :started) { return :misread }
     if steps.has(:omitted) { return :omitted }
   }
 
@@ -359,8 +365,7 @@ pub fn parse(mark: Str, printed: Str) -> List<Step> {
       "T" => steps.push(:told)
       "P" => steps.push(:prompted)
       "SC" => {
-        // The teacher heard a slip, even if it wasn't written down.
-        if not has_corrected and not steps.any(step => step.is_slip()) { steps.push(:unclear) }
+        if not has_corrected and not steps.any(step => step.is_slip()) { steps.push(:unwritten) }
         has_corrected = true
         steps.push(:right)
       }

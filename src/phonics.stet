@@ -17,7 +17,7 @@ fn as_try(step: Step, printed: Str) -> Try? {
       shown = try confusions.compare(printed, attempt)
       if shown is [:ending(_)] { :changed_ending } else { :wrong(attempt.said) }
     }
-    :wrong(_) | :unclear | :omitted | :started | :repeated | :told | :prompted => none
+    :wrong(_) | :unclear | :unwritten | :omitted | :started | :repeated | :told | :prompted => none
   }
 }
 

@@ -24,11 +24,12 @@ table label(verdict: Verdict) -> Str {
   :skipped        => "line skipped"
 }
 
-fn describe_step(step: Step, printed: Str) -> Text {
+fn describe_step(step: Step, printed: Str) -> Text? {
   match step {
     :right => printed
     :wrong(attempt) => attempt.said
     :unclear => "?"
+    :unwritten => none
     :omitted => "-"
     :started => "(sounded out)"
     :repeated => "(repeat)"
@@ -42,7 +43,7 @@ fn finding_row(finding: Finding) -> List<Text> {
     :word(word) => (
       word.line,
       word.printed,
-      word.steps.map(step => describe_step(step, word.printed)).join(", "),
+      word.steps.filter_map(step => describe_step(step, word.printed)).join(", "),
     )
     :insertion(insertion) => (insertion.line, "", insertion.said)
     :skipped_line(skipped) => (skipped.line, skipped.printed, "-")
