@@ -6,8 +6,10 @@ import ./words
 // An apostrophe can't be heard.
 fn letters_in(text: Str) -> Text { words.spelling(text).replace("'", "") }
 
+// The point of 1.-5 stays between its digits, since a spelling has none at either end.
 fn split(said: Str) -> List<Text> {
-  words.with_plain_hyphens(said).split('-').map(letters_in).filter(sound => not sound.is_empty())
+  plain = words.with_plain_hyphens(said).replace(".-", ".").replace("-.", ".")
+  plain.split('-').map(letters_in).filter(sound => not sound.is_empty())
 }
 
 // One way to spell the word, and each place in it that the sounds may have reached. After b-a-b,

@@ -104,3 +104,5 @@ test "a blend's dropped letter is found after right sounds too" {
   mark = each("s-, sta-", "st-, sta-", "s-, ta-", "s-, t-a-", "s-t-s-t-a-")
   expect confusions_in("strain", mark) == [:left_out("r")]
 }
+
+expect attempts.parse(each("1.-5", "1-.5", "1-.-5-"), "1.5") == [:started]
