@@ -50,8 +50,9 @@
 - Sounds are only joined if no other step comes between them, and a wrong sound ends them too. So
   the t- of `cot[c-, a-, t-, cot]` is a slip. Starting again means from the word's first letter.
 - Sounding out passes over the full stop of "a.m.", but not the point of 1.5.
-- The right sounds just before a wrong one are never reported as left out or added, as in
-  `camp[c-, omp-]` or `cot[c-o-c-a-t]`.
+- Right sounds just before a wrong one aren't reported as left out, as in `camp[c-, omp-]`. Within
+  one attempt, the child is taken to have started again if that fits the word better, as in
+  `cot[c-o-c-a-t]`, but not `tents[t-e-t-s]`.
 - An attempt that ends in the word itself after a space, a hyphen or a dot is refused, as in
   `horse[h-h-horse]`. It may have been a stammer, a self-correction or an insertion. But
   `cat[c-c-a-t]` is only right sounds.

@@ -131,8 +131,20 @@ fn align_blend(printed: Str, said: Str) -> List<Column>? {
   if 0 < rest.size < said.size and printed[at..].starts_with(rest) { columns } else { none }
 }
 
-fn in_false_start(word: Str, printed: Str, attempt: Attempt) -> List<Confusion>? {
-  said = words.letters_of(sounds.since_fresh_start(attempt.said, word))
+// At "cot", the child started again in c-o-c-a-t. But at "tents", t-e-t-s fits as well without
+// that.
+fn letters_to_compare(printed: Str, said: Str, since_fresh_start: Str) -> Text {
+  if since_fresh_start == said { return said }
+  units = alignment.units(printed)
+  candidates = [said, since_fresh_start]
+  candidates.first_where(letters => align_blend(printed, letters) is not none)
+    else candidates.min_by(
+      letters => alignment.cost(alignment.align_start(units, alignment.units(letters)))
+    )
+    else panic("there are two candidates")
+}
+
+fn in_false_start(printed: Str, said: Str, attempt: Attempt) -> List<Confusion>? {
   (printed_units, said_units) = (alignment.units(printed), alignment.units(said))
 
   // A false start of one sound has nothing else to match, but it's still a misreading. After other
@@ -161,7 +173,11 @@ pub fn compare(word: Str, attempt: Attempt) -> List<Confusion>? {
   (word_spelling, attempt_spelling) = (words.spelling(word), words.spelling(attempt.said))
   (printed, said) = (words.letters_of(word_spelling), words.letters_of(attempt_spelling))
   if printed == said { return [] }
-  if attempt.is_part { return in_false_start(word, printed, attempt) }
+  if attempt.is_part {
+    latest = words.letters_of(sounds.since_fresh_start(attempt.said, word))
+    return in_false_start(printed, letters_to_compare(printed, said, latest), attempt)
+  }
+
   if changed_ending(word_spelling, attempt_spelling) is some(ending) { return [:ending(ending)] }
   if printed.char_list().sorted() == said.char_list().sorted() { return [:order] }
 

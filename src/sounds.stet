@@ -1,5 +1,6 @@
 // Follows the sounds that a child makes at a word. Sounds are right if, joined, they spell how the
 // word starts, and the child may start again at any of them.
+import ./alignment
 import ./spoken
 import ./words
 
@@ -80,14 +81,17 @@ pub fn Run.so_far(self) -> Text? {
 }
 
 // Leaves out the right sounds that the child gave up in order to start again. So at "cot",
-// c-o-c-a-t is cat.
+// c-o-c-a-t and c-o-cat- are both cat.
 pub fn since_fresh_start(said: Str, printed: Str) -> Text {
   sounds = split(said)
-  if sounds.size < 3 { return sounds.join("") }
+  if sounds is [only] { return only }
   var run = Run.new(printed)
   for at, sound in sounds {
     start = run.longest()
-    if not run.add_sound(sound, may_start_again: true) { return start + sounds[at..].join("") }
+    if run.add_sound(sound, may_start_again: true) { continue }
+    rest = sounds[at..].join("")
+    is_fresh = alignment.units(sound).first() == alignment.units(start).first()
+    return if is_fresh { rest } else { start + rest }
   }
 
   run.longest()

@@ -87,6 +87,8 @@ test "the right sounds before a wrong one are no part of its pattern" {
   expect shown == if slip.ends_with(" omp-") { [] } else { [:mixed_up("a", "o")] }
 }
 
+expect confusions_in("trap", each("t-ta-", "t-r-t-a-")) == [:left_out("r")]
+expect confusions_in("cot", "c-o-cat-") == [:mixed_up("a", "o")]
 expect confusions_in("dog", "d-, bo-") == [:mixed_up("b", "d")]
 expect confusions_in("cat", "k-a-t, cat") == [:mixed_up("c", "k")]
 expect attempts.verdict(attempts.parse("c-, at, cat", "cat")) == :self_corrected
@@ -101,8 +103,13 @@ test "sounds that run into the whole word may be a stammer, and are still refuse
 }
 
 test "a blend's dropped letter is found after right sounds too" {
-  mark = each("s-, sta-", "st-, sta-", "s-, ta-", "s-, t-a-", "s-t-s-t-a-")
-  expect confusions_in("strain", mark) == [:left_out("r")]
+  mark = each("s-, sta-", "st-, sta-", "s-, ta-", "s-, t-a-", "s-t-s-t-a-", "s-sta-", "str-sta-")
+  expect confusions_in(each("strain", "strap"), mark) == [:left_out("r")]
 }
 
 expect attempts.parse(each("1.-5", "1-.5", "1-.-5-"), "1.5") == [:started]
+
+test "a sound that only looks like a fresh start doesn't hide what was left out" {
+  expect confusions_in("tents", "t-e-t-s") == [:left_out("n")]
+  expect confusions_in("flip-flop", "fli-fl-o") == [:left_out("p")]
+}
