@@ -99,7 +99,7 @@
   in all. The patterns leave out every attempt at a place that missed a skill shown. The same word
   at another place still counts.
 - Patterns go by spelling too. The n- of `knee[n-, knee]` counts toward one, and the doubled
-  consonant of `hoping[hopping]` doesn't.
+  p of `hoping[hopping]` doesn't.
 - A false start that drops some of the starting blend's letters or teams, and goes on rightly into
   the vowel, counts only as leaving out each of those, even if it stops inside a team. So
   `splash[sa-]` leaves out p and l. One that drops the whole blend, splits one of its teams or goes
@@ -119,7 +119,9 @@
   tch and not ch, and "eight" has eigh and not igh.
 - `[SC]` alone is a right try, since the slip wasn't written down. `[R, T]` has no try.
 - Being sent back to a line isn't help at any of its words, so they give chances as usual.
-- A try that only doubles a consonant makes no pattern, but can miss a skill, as in `hoped[hopped]`.
+- A try that only doubles a consonant can miss a skill, as in `hoped[hopped]`. It makes no pattern
+  unless the consonant is part of a letter team, as r is after a vowel. So `scared[scarred]` counts
+  as adding r, and `carry[cary]` as leaving it out.
 - A line may end in LF, CR LF, CR or a word processor's line break. A mark on a line of its own is
   refused unless it has LF or CR LF around it.
 - The reports number lines as in the printed passage, and mistakes as in the file.
