@@ -52,6 +52,18 @@ table Other | typed: Str {
   corrected | "SC"
 }
 
+fn check_among_steps(mark: Str, word: Listed, typed: Str) {
+  file = "A horse[{mark}] ran."
+  if typed == "STOP" and mark == "*" {
+    expect reading.parse(file.replace("*", typed)).events[2] == :stop
+  } else if typed == "SKIP" and mark.starts_with("*") {
+    expect mistake_in(file.replace("*", typed))
+      == Mistake { offset: 7, message: "put one [SKIP] just before the first word of the line" }
+  } else {
+    check_refused(file, word, typed)
+  }
+}
+
 test "a listed word is refused in any capitals, among any other steps" (
   word: Listed,
   capitals: u16,
@@ -63,7 +75,12 @@ test "a listed word is refused in any capitals, among any other steps" (
     + "*"
     + after.map(step => ",{step.typed}").join("")
   typed = word.typed(capitals) + if has_full_stop { "." } else { "" }
-  check_refused("A horse[{mark}] ran.", word, typed)
+  check_among_steps(mark, word, typed)
+}
+
+test "in capitals and at the start of a mark, stop and skip may be the codes themselves" {
+  word = each(Listed.stop, Listed.skip)
+  check_among_steps(each("*", "*,zoo", "zoo, *"), word, word.text.upper_ascii())
 }
 
 test "the code is named wherever the word was typed for it" {
