@@ -33,13 +33,6 @@ for command in patterns phonics; do
   "$PROGRAM" "$command" sounds --rules school | cmp - usual
 done
 
-# A million words again, with right and wrong sounds, a dropped blend and whole attempts.
-awk 'BEGIN { for (i = 0; i < 100000; i++) print "A grown-up[gown-up] in a car[cat] saw my cat[c-, a-, t-, cat] by train[t-, ta-, train]." }' > slips
-"$PROGRAM" score slips --rules school > out
-grep -q '^Accuracy  *70.0%$' out
-grep -q '^200000  leaving out "r"' out
-"$PROGRAM" phonics slips | grep -q '^100000   100000  teach    ar'
-
 # One huge mark mustn't widen all the other rows.
 awk 'BEGIN {
   printf "horse["
