@@ -3,6 +3,23 @@ import server/scenarios { CommandResult, run_command, write_file }
 
 fn with_tool(scene: fn()) { scenarios.run(main, autostart: false, scene) }
 
+// Runs a command on a reading that's saved as r.txt, with any rules saved as school.txt.
+fn run_on(command: Str, marked: Str, school: Str? = none) -> CommandResult {
+  var outcome = CommandResult {}
+  with_tool(() => {
+    write_file("r.txt", marked)
+    var arguments = "{command} r.txt"
+    if school is some(text) {
+      write_file("school.txt", text)
+      arguments += " --rules school.txt"
+    }
+
+    outcome = run_command(arguments)
+  })
+
+  outcome
+}
+
 test "passage prints the passage, from a file or standard input" with scenarios {
   with_tool(() => {
     write_file("in", "\u{feff}[+so]\r\nThe horse[house] ran.\r\n")
@@ -122,43 +139,35 @@ test "a code that's typed as a word is refused with its place" with scenarios {
     ("score", "A horse[repeat] ran by.\n", "r.txt:1:8"),
     ("score", "A horse[house, \"T\"] ran by.\n", "r.txt:1:8"),
   )
-  with_tool(() => {
-    write_file("r.txt", file)
-    outcome = run_command("{command} r.txt")
-    expect outcome.exit_code == 1 and outcome.stdout == ""
-    expect outcome.stderr.starts_with("marks: {place}: ")
-  })
+  outcome = run_on(command, file)
+  expect outcome.exit_code == 1 and outcome.stdout == ""
+  expect outcome.stderr.starts_with("marks: {place}: ")
 }
 
 test "such a word is speech if it's quoted, sounded out or the printed word" with scenarios {
-  with_tool(() => {
-    write_file(
-      "r.txt",
-      """
-        The bus stopped["stop"] at the stop[shop, stop].
-        I was cold[“told”, SC], so I skipped[skip-, "skip"] home.
+  marked = """
+    The bus stopped["stop"] at the stop[shop, stop].
+    I was cold[“told”, SC], so I skipped[skip-, "skip"] home.
 
-        """,
-    )
-    stdout = """
-      Words             13
-      Errors            2 (rate 1:7)
-      Self-corrections  2 (rate 1:2)
-      Accuracy          84.6%
-      Level             hard
+    """
+  stdout = """
+    Words             13
+    Errors            2 (rate 1:7)
+    Self-corrections  2 (rate 1:2)
+    Accuracy          84.6%
+    Level             hard
 
-      Line  Errors  Result          Printed  Heard
-         1       1  misread         stopped  stop
-         1       0  self-corrected  stop     shop, stop
-         2       0  self-corrected  cold     told, cold
-         2       1  misread         skipped  (sounded out), skip
+    Line  Errors  Result          Printed  Heard
+       1       1  misread         stopped  stop
+       1       0  self-corrected  stop     shop, stop
+       2       0  self-corrected  cold     told, cold
+       2       1  misread         skipped  (sounded out), skip
 
-      Times  Letter pattern   Printed > heard
-          2  the ending "ed"  stopped > stop, skipped > skip
+    Times  Letter pattern   Printed > heard
+        2  the ending "ed"  stopped > stop, skipped > skip
 
-      """
-    expect run_command("score r.txt") == CommandResult { stdout }
-  })
+    """
+  expect run_on("score", marked) == CommandResult { stdout }
 }
 
 const b_and_d_twice = """
@@ -206,18 +215,13 @@ test "each name counts once, at its first place" (first: Saved, rest: List<Saved
 }
 
 test "help with an insertion is refused with its place" with scenarios {
-  with_tool(() => {
-    write_file("r.txt", "We had a[+big, P] boat.\n")
-    stderr = "marks: r.txt:1:9: only SC can follow an insertion, as in [+very big, SC]\n"
-    expect run_command("score r.txt") == CommandResult { exit_code: 1, stderr }
-  })
+  stderr = "marks: r.txt:1:9: only SC can follow an insertion, as in [+very big, SC]\n"
+  expect run_on("score", "We had a[+big, P] boat.\n") == CommandResult { exit_code: 1, stderr }
 }
 
 test "patterns goes by every wrong attempt at a word" with scenarios {
-  with_tool(() => {
-    write_file("r.txt", "The big[pig, dig] dog[dot, bog] ran.\n")
-    expect run_command("patterns r.txt") == CommandResult { stdout: b_and_d_twice }
-  })
+  expect run_on("patterns", "The big[pig, dig] dog[dot, bog] ran.\n")
+    == CommandResult { stdout: b_and_d_twice }
 }
 
 test "patterns covers a third file" with scenarios {
@@ -247,62 +251,47 @@ test "patterns counts each of many files, and stops at a bad one in any place" w
 }
 
 test "phonics gives each skill's misses, chances and verdict" with scenarios {
-  with_tool(() => {
-    write_file(
-      "r.txt",
-      """
-        We made[mad] a kite[kit] at home, with[wiv] a long string[sting].
-        The wind sent it up fast, past the lake[lack, SC].
-        It hit a flag[fag] post, and I smiled.
+  marked = """
+    We made[mad] a kite[kit] at home, with[wiv] a long string[sting].
+    The wind sent it up fast, past the lake[lack, SC].
+    It hit a flag[fag] post, and I smiled.
 
-        """,
-    )
-    stdout = """
-      Missed  Chances  Verdict  Skill            Printed > heard
-           3        5  teach    silent e         made > mad, kite > kit, lake > lack
-           2        3  teach    starting blends  string > sting, flag > fag
-           1        1  unsure   th               with > wiv
-           0        5  secure   final blends
+    """
+  stdout = """
+    Missed  Chances  Verdict  Skill            Printed > heard
+         3        5  teach    silent e         made > mad, kite > kit, lake > lack
+         2        3  teach    starting blends  string > sting, flag > fag
+         1        1  unsure   th               with > wiv
+         0        5  secure   final blends
 
-      """
-    expect run_command("phonics r.txt") == CommandResult { stdout }
-  })
+    """
+  expect run_on("phonics", marked) == CommandResult { stdout }
 }
 
 test "only whole attempts before any help are tries" with scenarios {
-  with_tool(() => {
-    write_file(
-      "r.txt",
-      """
-        A cake[T], a bike[P, bick, T], a rope[balloon] and a gate[ga-, gate].
-        I like[bike] the cute[cut, cat, SC] mule[R]. He hoped[hop] to ride[rid, T] a mile[-].
+  marked = """
+    A cake[T], a bike[P, bick, T], a rope[balloon] and a gate[ga-, gate].
+    I like[bike] the cute[cut, cat, SC] mule[R]. He hoped[hop] to ride[rid, T] a mile[-].
 
-        """,
-    )
-    stdout = """
-      Missed  Chances  Verdict  Skill     Printed > heard
-           2        6  teach    silent e  cute > cut, ride > rid
+    """
+  stdout = """
+    Missed  Chances  Verdict  Skill     Printed > heard
+         2        6  teach    silent e  cute > cut, ride > rid
 
-      """
-    expect run_command("phonics r.txt") == CommandResult { stdout }
-  })
+    """
+  expect run_on("phonics", marked) == CommandResult { stdout }
 }
 
 test "names, sight words and what wasn't read give no chances" with scenarios {
-  with_tool(() => {
-    write_file(
-      "r.txt",
-      """
-        [names: Jake]
-        Jake[Jack] and Jake[Jack] have[hav] the[ta] 1st[first, T] one[on].
-        [SKIP]We made a cake.
-        A cat[+brave] comes[coms].[STOP] I like[lick] my bike[bick].
+  marked = """
+    [names: Jake]
+    Jake[Jack] and Jake[Jack] have[hav] the[ta] 1st[first, T] one[on].
+    [SKIP]We made a cake.
+    A cat[+brave] comes[coms].[STOP] I like[lick] my bike[bick].
 
-        """,
-    )
-    stdout = "No skill can be judged yet.\n"
-    expect run_command("phonics r.txt") == CommandResult { stdout }
-  })
+    """
+  stdout = "No skill can be judged yet.\n"
+  expect run_on("phonics", marked) == CommandResult { stdout }
 }
 
 test "phonics adds up each reading once, and the school says what's secure" with scenarios {
@@ -350,195 +339,165 @@ test "phonics prints nothing if the rules, a file or the command line is wrong" 
 }
 
 test "parents hear of two skills, and then of a pattern in other words" with scenarios {
-  with_tool(() => {
-    write_file(
-      "r.txt",
-      """
-        [child: Leo]
-        A big[dig] dog[bog] came[cam] to the lake[lack] and ate[at] a bone.
-        A fish[fis] hid in a shop[sop].
+  marked = """
+    [child: Leo]
+    A big[dig] dog[bog] came[cam] to the lake[lack] and ate[at] a bone.
+    A fish[fis] hid in a shop[sop].
 
-        """,
-    )
-    stdout = """
-      Leo read aloud.
+    """
+  stdout = """
+    Leo read aloud.
 
-      We scored 17 words and counted 7 mistakes. That's an accuracy of 58.8%,
-      or about 58 words right in every 100. This passage is too hard to read
-      alone for now, so it's one to share.
+    We scored 17 words and counted 7 mistakes. That's an accuracy of 58.8%,
+    or about 58 words right in every 100. This passage is too hard to read
+    alone for now, so it's one to share.
 
-      The mistakes that we counted
-      - Leo misread 7 words (such as "dig" for "big").
+    The mistakes that we counted
+    - Leo misread 7 words (such as "dig" for "big").
 
-      When you read together
-      - Work on words where a silent "e" makes the vowel say its name. Leo
-        slipped on 3 of 4, as in "cam" for "came" and "lack" for "lake".
-      - Work on words with "sh". Leo slipped on 2 of 2, as in "fis" for "fish"
-        and "sop" for "shop".
-      - Watch for mixing up "b" and "d". This came up twice, as in "dig" for
-        "big" and "bog" for "dog".
+    When you read together
+    - Work on words where a silent "e" makes the vowel say its name. Leo
+      slipped on 3 of 4, as in "cam" for "came" and "lack" for "lake".
+    - Work on words with "sh". Leo slipped on 2 of 2, as in "fis" for "fish"
+      and "sop" for "shop".
+    - Watch for mixing up "b" and "d". This came up twice, as in "dig" for
+      "big" and "bog" for "dog".
 
-      """
-    expect run_command("parents r.txt") == CommandResult { stdout }
-  })
+    """
+  expect run_on("parents", marked) == CommandResult { stdout }
 }
 
 test "parents hear of blends in plain words" with scenarios {
-  with_tool(() => {
-    write_file(
-      "r.txt",
-      """
-        A frog[fog] and a crab[cab] slid[sid] in a pond[pod].
-        It went[wet] up a hill, and had a drink.
+  marked = """
+    A frog[fog] and a crab[cab] slid[sid] in a pond[pod].
+    It went[wet] up a hill, and had a drink.
 
-        """,
-    )
-    stdout = """
-      Your child read aloud.
+    """
+  stdout = """
+    Your child read aloud.
 
-      We scored 18 words and counted 5 mistakes. That's an accuracy of 72.2%,
-      or about 72 words right in every 100. This passage is too hard to read
-      alone for now, so it's one to share.
+    We scored 18 words and counted 5 mistakes. That's an accuracy of 72.2%,
+    or about 72 words right in every 100. This passage is too hard to read
+    alone for now, so it's one to share.
 
-      The mistakes that we counted
-      - Your child misread 5 words (such as "fog" for "frog").
+    The mistakes that we counted
+    - Your child misread 5 words (such as "fog" for "frog").
 
-      When you read together
-      - Work on words that start with two or three consonant sounds. Your
-        child slipped on 3 of 4, as in "fog" for "frog" and "cab" for "crab".
-      - Work on words that end with two consonant sounds. Your child slipped
-        on 2 of 3, as in "pod" for "pond" and "wet" for "went".
+    When you read together
+    - Work on words that start with two or three consonant sounds. Your
+      child slipped on 3 of 4, as in "fog" for "frog" and "cab" for "crab".
+    - Work on words that end with two consonant sounds. Your child slipped
+      on 2 of 3, as in "pod" for "pond" and "wet" for "went".
 
-      """
-    expect run_command("parents r.txt") == CommandResult { stdout }
-  })
+    """
+  expect run_on("parents", marked) == CommandResult { stdout }
 }
 
 test "contractions give no chances, and a final blend needs a vowel" with scenarios {
-  with_tool(() => {
-    write_file(
-      "r.txt",
-      """
-        A bee can sting[sing]. I don't[do not] and can't[cannot] stop[strop] it.
-        We've[we] got the snake's[snack's] tent[ten].
+  marked = """
+    A bee can sting[sing]. I don't[do not] and can't[cannot] stop[strop] it.
+    We've[we] got the snake's[snack's] tent[ten].
 
-        """,
-    )
-    stdout = """
-      Missed  Chances  Verdict  Skill            Printed > heard
-           2        3  teach    starting blends  sting > sing, stop > strop
-           1        1  unsure   final blends     tent > ten
-           1        1  unsure   silent e         snake's > snack's
+    """
+  stdout = """
+    Missed  Chances  Verdict  Skill            Printed > heard
+         2        3  teach    starting blends  sting > sing, stop > strop
+         1        1  unsure   final blends     tent > ten
+         1        1  unsure   silent e         snake's > snack's
 
-      """
-    expect run_command("phonics r.txt") == CommandResult { stdout }
-  })
+    """
+  expect run_on("phonics", marked) == CommandResult { stdout }
 }
 
 test "sounding out is an error only if the school says so" with scenarios {
-  with_tool(() => {
-    write_file(
-      "r.txt",
-      """
-        A horse[h-, hor-, horse] and a cat[c-a-t, cat] sat in the sun.
-        The dog[d-o-g] and the hen[h-, T] ran to the big red barn.
+  marked = """
+    A horse[h-, hor-, horse] and a cat[c-a-t, cat] sat in the sun.
+    The dog[d-o-g] and the hen[h-, T] ran to the big red barn.
 
-        """,
-    )
-    write_file("school.txt", "sounding out = error\n")
-    ours = """
-      Words             20
-      Errors            4 (rate 1:5)
-      Self-corrections  0
-      Accuracy          80.0%
-      Level             hard
+    """
+  school = "sounding out = error\n"
+  ours = """
+    Words             20
+    Errors            4 (rate 1:5)
+    Self-corrections  0
+    Accuracy          80.0%
+    Level             hard
 
-      Line  Errors  Result       Printed  Heard
-         1       1  sounded out  horse    (sounded out), (sounded out), horse
-         1       1  sounded out  cat      (sounded out), cat
-         2       1  misread      dog      (sounded out)
-         2       1  told         hen      (sounded out), (told)
+    Line  Errors  Result       Printed  Heard
+       1       1  sounded out  horse    (sounded out), (sounded out), horse
+       1       1  sounded out  cat      (sounded out), cat
+       2       1  misread      dog      (sounded out)
+       2       1  told         hen      (sounded out), (told)
 
-      No letter pattern caused trouble more than once.
+    No letter pattern caused trouble more than once.
 
-      """
-    expect run_command("score r.txt --rules school.txt") == CommandResult { stdout: ours }
+    """
+  expect run_on("score", marked, school) == CommandResult { stdout: ours }
 
-    usual = """
-      Words             20
-      Errors            2 (rate 1:10)
-      Self-corrections  0
-      Accuracy          90.0%
-      Level             instructional
+  usual = """
+    Words             20
+    Errors            2 (rate 1:10)
+    Self-corrections  0
+    Accuracy          90.0%
+    Level             instructional
 
-      Line  Errors  Result   Printed  Heard
-         2       1  misread  dog      (sounded out)
-         2       1  told     hen      (sounded out), (told)
+    Line  Errors  Result   Printed  Heard
+       2       1  misread  dog      (sounded out)
+       2       1  told     hen      (sounded out), (told)
 
-      No letter pattern caused trouble more than once.
+    No letter pattern caused trouble more than once.
 
-      """
-    expect run_command("score r.txt") == CommandResult { stdout: usual }
-  })
+    """
+  expect run_on("score", marked) == CommandResult { stdout: usual }
 }
 
 test "parents hear of words that were sounded out, but not of names" with scenarios {
-  with_tool(() => {
-    write_file(
-      "r.txt",
-      """
-        [child: Leo]
-        [names: Meg]
-        Meg[M-, Meg] had a big[dig] ship[sh-, ship] and a red[r-e-d, red] hat.
-        Meg[T] set off.[STOP] It was fun[f-, fun].
+  marked = """
+    [child: Leo]
+    [names: Meg]
+    Meg[M-, Meg] had a big[dig] ship[sh-, ship] and a red[r-e-d, red] hat.
+    Meg[T] set off.[STOP] It was fun[f-, fun].
 
-        """,
-    )
-    write_file("school.txt", "sounding out = error\n")
-    stdout = """
-      Leo read aloud.
+    """
+  school = "sounding out = error\n"
+  stdout = """
+    Leo read aloud.
 
-      We scored 12 words and counted 4 mistakes. That's an accuracy of 66.6%,
-      or about 66 words right in every 100. This passage is too hard to read
-      alone for now, so it's one to share.
+    We scored 12 words and counted 4 mistakes. That's an accuracy of 66.6%,
+    or about 66 words right in every 100. This passage is too hard to read
+    alone for now, so it's one to share.
 
-      The mistakes that we counted
-      - Leo misread 1 word ("dig" for "big").
-      - Leo was told 1 word ("Meg").
-      - Leo sounded out 2 words (such as "ship").
+    The mistakes that we counted
+    - Leo misread 1 word ("dig" for "big").
+    - Leo was told 1 word ("Meg").
+    - Leo sounded out 2 words (such as "ship").
 
-      """
-    expect run_command("parents r.txt --rules school.txt") == CommandResult { stdout }
-  })
+    """
+  expect run_on("parents", marked, school) == CommandResult { stdout }
 }
 
 test "sounding out is the result only where nothing else costs an error" with scenarios {
-  with_tool(() => {
-    write_file(
-      "r.txt",
-      """
-        A pig[p-, pig, R], a cow[c-, P, cow], a hen[P, hen] and a rat[rat, r-, rat] met.
+  marked = """
+    A pig[p-, pig, R], a cow[c-, P, cow], a hen[P, hen] and a rat[rat, r-, rat] met.
 
-        """,
-    )
-    write_file("school.txt", "repeats = error\nprompts = no error\nsounding out = error\n")
-    stdout = """
-      Words             10
-      Errors            2 (rate 1:5)
-      Self-corrections  0
-      Accuracy          80.0%
-      Level             hard
+    """
+  school = "repeats = error\nprompts = no error\nsounding out = error\n"
+  stdout = """
+    Words             10
+    Errors            2 (rate 1:5)
+    Self-corrections  0
+    Accuracy          80.0%
+    Level             hard
 
-      Line  Errors  Result       Printed  Heard
-         1       1  repeated     pig      (sounded out), pig, (repeat)
-         1       1  sounded out  cow      (sounded out), (prompt), cow
-         1       0  prompted     hen      (prompt), hen
+    Line  Errors  Result       Printed  Heard
+       1       1  repeated     pig      (sounded out), pig, (repeat)
+       1       1  sounded out  cow      (sounded out), (prompt), cow
+       1       0  prompted     hen      (prompt), hen
 
-      No letter pattern caused trouble more than once.
+    No letter pattern caused trouble more than once.
 
-      """
-    expect run_command("score r.txt --rules school.txt") == CommandResult { stdout }
-  })
+    """
+  expect run_on("score", marked, school) == CommandResult { stdout }
 }
 
 test "rules lists sounding out after prompts, and it's error or no error" with scenarios {
@@ -574,221 +533,179 @@ test "rules lists sounding out after prompts, and it's error or no error" with s
 }
 
 test "parents hear of a letter team that's misread in short words" with scenarios {
-  with_tool(() => {
-    write_file(
-      "r.txt",
-      """
-        The car[cat] is far[fat] from the jar[jam]. Mark parks a dark cart in the yard.
+  marked = """
+    The car[cat] is far[fat] from the jar[jam]. Mark parks a dark cart in the yard.
 
-        """,
-    )
-    stdout = """
-      Your child read aloud.
+    """
+  stdout = """
+    Your child read aloud.
 
-      We scored 15 words and counted 3 mistakes. That's an accuracy of 80.0%,
-      or about 80 words right in every 100. This passage is too hard to read
-      alone for now, so it's one to share.
+    We scored 15 words and counted 3 mistakes. That's an accuracy of 80.0%,
+    or about 80 words right in every 100. This passage is too hard to read
+    alone for now, so it's one to share.
 
-      The mistakes that we counted
-      - Your child misread 3 words (such as "cat" for "car").
+    The mistakes that we counted
+    - Your child misread 3 words (such as "cat" for "car").
 
-      When you read together
-      - Work on words with "ar". Your child slipped on 3 of 8, as in "cat" for
-        "car" and "fat" for "far".
+    When you read together
+    - Work on words with "ar". Your child slipped on 3 of 8, as in "cat" for
+      "car" and "fat" for "far".
 
-      """
-    expect run_command("parents r.txt") == CommandResult { stdout }
-  })
+    """
+  expect run_on("parents", marked) == CommandResult { stdout }
 }
 
 test "a short word's misread letter team is a miss and a pattern" with scenarios {
-  with_tool(() => {
-    write_file(
-      "r.txt",
-      "The car[cat] is far[fat] from the jar[jam]. Mark parks a dark cart in the yard.\n",
-    )
-    stdout = """
-      Missed  Chances  Verdict  Skill  Printed > heard
-           3        8  teach    ar     car > cat, far > fat, jar > jam
+  marked = "The car[cat] is far[fat] from the jar[jam]. Mark parks a dark cart in the yard.\n"
+  stdout = """
+    Missed  Chances  Verdict  Skill  Printed > heard
+         3        8  teach    ar     car > cat, far > fat, jar > jam
 
-      """
-    expect run_command("phonics r.txt") == CommandResult { stdout }
-    expect run_command("patterns r.txt").stdout
-      .contains(`3  mixing up "a" and "ar"  car > cat, far > fat, jar > jam`)
-  })
+    """
+  expect run_on("phonics", marked) == CommandResult { stdout }
+  expect run_on("patterns", marked).stdout
+    .contains(`3  mixing up "a" and "ar"  car > cat, far > fat, jar > jam`)
 }
 
 test "right sounds are sounding out, with commas or an apostrophe" with scenarios {
-  with_tool(() => {
-    write_file(
-      "r.txt",
-      """
-        The cat[c-, a-, t-, cat] and the baby[b-, a-, b-, y-, baby] can't[c-a-n-t, can't] get in
-        the dog's[d-o-g-s, dog's] cot[c-, a-, t-, cot].
+  marked = """
+    The cat[c-, a-, t-, cat] and the baby[b-, a-, b-, y-, baby] can't[c-a-n-t, can't] get in
+    the dog's[d-o-g-s, dog's] cot[c-, a-, t-, cot].
 
-        """,
-    )
-    write_file("school.txt", "sounding out = error\n")
-    stdout = """
-      Words             11
-      Errors            4 (rate 1:3)
-      Self-corrections  1 (rate 1:5)
-      Accuracy          63.6%
-      Level             hard
+    """
+  school = "sounding out = error\n"
+  stdout = """
+    Words             11
+    Errors            4 (rate 1:3)
+    Self-corrections  1 (rate 1:5)
+    Accuracy          63.6%
+    Level             hard
 
-      Line  Errors  Result          Printed  Heard
-         1       1  sounded out     cat      (sounded out), (sounded out), (sounded out), cat
-         1       1  sounded out     baby     (sounded out), (sounded out), (sounded out), (sounded out), baby
-         1       1  sounded out     can't    (sounded out), can't
-         2       1  sounded out     dog's    (sounded out), dog's
-         2       0  self-corrected  cot      (sounded out), a-, t-, cot
+    Line  Errors  Result          Printed  Heard
+       1       1  sounded out     cat      (sounded out), (sounded out), (sounded out), cat
+       1       1  sounded out     baby     (sounded out), (sounded out), (sounded out), (sounded out), baby
+       1       1  sounded out     can't    (sounded out), can't
+       2       1  sounded out     dog's    (sounded out), dog's
+       2       0  self-corrected  cot      (sounded out), a-, t-, cot
 
-      No letter pattern caused trouble more than once.
+    No letter pattern caused trouble more than once.
 
-      """
-    expect run_command("score r.txt --rules school.txt") == CommandResult { stdout }
-  })
+    """
+  expect run_on("score", marked, school) == CommandResult { stdout }
 }
 
 test "of single wrong sounds, only a mark's first makes a pattern" with scenarios {
-  with_tool(() => {
-    write_file(
-      "r.txt",
-      """
-        The cat[c-, a-, t-, cat] is in a big[d-, i-, g-, big] cot[c-, o-, t-, cot] with a bag[d-, a-, g-, bag].
+  marked = """
+    The cat[c-, a-, t-, cat] is in a big[d-, i-, g-, big] cot[c-, o-, t-, cot] with a bag[d-, a-, g-, bag].
 
-        """,
-    )
-    stdout = """
-      Words             10
-      Errors            0
-      Self-corrections  2 (rate 1:1)
-      Accuracy          100.0%
-      Level             easy
+    """
+  stdout = """
+    Words             10
+    Errors            0
+    Self-corrections  2 (rate 1:1)
+    Accuracy          100.0%
+    Level             easy
 
-      Line  Errors  Result          Printed  Heard
-         1       0  self-corrected  big      d-, i-, g-, big
-         1       0  self-corrected  bag      d-, a-, g-, bag
+    Line  Errors  Result          Printed  Heard
+       1       0  self-corrected  big      d-, i-, g-, big
+       1       0  self-corrected  bag      d-, a-, g-, bag
 
-      Times  Letter pattern         Printed > heard
-          2  mixing up "b" and "d"  big > d-, bag > d-
+    Times  Letter pattern         Printed > heard
+        2  mixing up "b" and "d"  big > d-, bag > d-
 
-      """
-    expect run_command("score r.txt") == CommandResult { stdout }
-  })
+    """
+  expect run_on("score", marked) == CommandResult { stdout }
 }
 
 test "a match score in words is refused, whether it's right or wrong" with scenarios {
   (printed, said) = each(("2-1", "twenty-one"), ("5-7", "five to seven"), ("10-2", "ten two"))
-  with_tool(() => {
-    write_file("r.txt", "We won {printed}[{said}] today.\n")
-    stderr = "marks: r.txt:1:{printed.size + 8}: can't tell if \"{said}\" is \"{printed}\"; "
-      + "write numbers the way that the passage does, or ? for a wrong one\n"
-    expect run_command("score r.txt") == CommandResult { exit_code: 1, stderr }
-  })
+  stderr = "marks: r.txt:1:{printed.size + 8}: can't tell if \"{said}\" is \"{printed}\"; "
+    + "write numbers the way that the passage does, or ? for a wrong one\n"
+  expect run_on("score", "We won {printed}[{said}] today.\n")
+    == CommandResult { exit_code: 1, stderr }
 }
 
 test "a false start that drops part of a blend is leaving it out" with scenarios {
-  with_tool(() => {
-    write_file(
-      "r.txt",
-      """
-        The train[ta-, train] is grey[ge-, grey] and the tray[ta-, tray] is green[ge-, green].
-        Its strap[sa-, strap] will stay[sa-, stay] on.
+  marked = """
+    The train[ta-, train] is grey[ge-, grey] and the tray[ta-, tray] is green[ge-, green].
+    Its strap[sa-, strap] will stay[sa-, stay] on.
 
-        """,
-    )
-    stdout = """
-      Times  Letter pattern   Printed > heard
-          5  leaving out "r"  train > ta-, grey > ge-, tray > ta-, green > ge-, ...
-          2  leaving out "t"  strap > sa-, stay > sa-
+    """
+  stdout = """
+    Times  Letter pattern   Printed > heard
+        5  leaving out "r"  train > ta-, grey > ge-, tray > ta-, green > ge-, ...
+        2  leaving out "t"  strap > sa-, stay > sa-
 
-      """
-    expect run_command("patterns r.txt") == CommandResult { stdout }
-  })
+    """
+  expect run_on("patterns", marked) == CommandResult { stdout }
 }
 
 test "whole attempts at short and hyphenated words are tries" with scenarios {
-  with_tool(() => {
-    write_file(
-      "r.txt",
-      """
-        The car[cat] is far[fat] from the jar[jam]. Mark parks a dark cart in the yard.
-        A cow[cot] and an owl[bird] saw[sat] the toy[teddy].
-        The grown-up[gown-up] had a flip-flop[fip-flop].
+  marked = """
+    The car[cat] is far[fat] from the jar[jam]. Mark parks a dark cart in the yard.
+    A cow[cot] and an owl[bird] saw[sat] the toy[teddy].
+    The grown-up[gown-up] had a flip-flop[fip-flop].
 
-        """,
-    )
-    stdout = """
-      Missed  Chances  Verdict  Skill            Printed > heard
-           3        8  teach    ar               car > cat, far > fat, jar > jam
-           2        3  teach    starting blends  grown-up > gown-up, flip-flop > fip-flop
-           1        1  unsure   aw               saw > sat
-           1        2  unsure   ow               cow > cot
+    """
+  stdout = """
+    Missed  Chances  Verdict  Skill            Printed > heard
+         3        8  teach    ar               car > cat, far > fat, jar > jam
+         2        3  teach    starting blends  grown-up > gown-up, flip-flop > fip-flop
+         1        1  unsure   aw               saw > sat
+         1        2  unsure   ow               cow > cot
 
-      """
-    expect run_command("phonics r.txt") == CommandResult { stdout }
-  })
+    """
+  expect run_on("phonics", marked) == CommandResult { stdout }
 }
 
 test "a whole attempt with a hyphen isn't charged as sounding out" with scenarios {
-  with_tool(() => {
-    write_file(
-      "r.txt",
-      """
-        A grown-up[gown-up, P, grown-up] had 42[twenty-four, P, forty-two] pens
-        and 12[twenty-one, P, twelve] flip-flops[fl-ip, flip-flops].
+  marked = """
+    A grown-up[gown-up, P, grown-up] had 42[twenty-four, P, forty-two] pens
+    and 12[twenty-one, P, twelve] flip-flops[fl-ip, flip-flops].
 
-        """,
-    )
-    write_file("school.txt", "prompts = no error\nsounding out = error\n")
-    stdout = """
-      Words             8
-      Errors            1 (rate 1:8)
-      Self-corrections  0
-      Accuracy          87.5%
-      Level             hard
+    """
+  school = "prompts = no error\nsounding out = error\n"
+  stdout = """
+    Words             8
+    Errors            1 (rate 1:8)
+    Self-corrections  0
+    Accuracy          87.5%
+    Level             hard
 
-      Line  Errors  Result       Printed     Heard
-         1       0  prompted     grown-up    gown-up, (prompt), grown-up
-         1       0  prompted     42          twenty-four, (prompt), 42
-         2       0  prompted     12          twenty-one, (prompt), 12
-         2       1  sounded out  flip-flops  (sounded out), flip-flops
+    Line  Errors  Result       Printed     Heard
+       1       0  prompted     grown-up    gown-up, (prompt), grown-up
+       1       0  prompted     42          twenty-four, (prompt), 42
+       2       0  prompted     12          twenty-one, (prompt), 12
+       2       1  sounded out  flip-flops  (sounded out), flip-flops
 
-      No letter pattern caused trouble more than once.
+    No letter pattern caused trouble more than once.
 
-      """
-    expect run_command("score r.txt --rules school.txt") == CommandResult { stdout }
-  })
+    """
+  expect run_on("score", marked, school) == CommandResult { stdout }
 }
 
 test "the table shows a ? only where the teacher wrote one" with scenarios {
-  with_tool(() => {
-    write_file(
-      "r.txt",
-      """
-        We won 2-1[twenty-one, 2-1] and lost 1-0[10].
-        The horse[T, SC] and the hen[h-, SC] saw a pig[?, SC].
+  marked = """
+    We won 2-1[twenty-one, 2-1] and lost 1-0[10].
+    The horse[T, SC] and the hen[h-, SC] saw a pig[?, SC].
 
-        """,
-    )
-    stdout = """
-      Words             14
-      Errors            2 (rate 1:7)
-      Self-corrections  3 (rate 1:2)
-      Accuracy          85.7%
-      Level             hard
+    """
+  stdout = """
+    Words             14
+    Errors            2 (rate 1:7)
+    Self-corrections  3 (rate 1:2)
+    Accuracy          85.7%
+    Level             hard
 
-      Line  Errors  Result          Printed  Heard
-         1       0  self-corrected  2-1      twenty-one, 2-1
-         1       1  misread         1-0      10
-         2       1  told            horse    (told), horse
-         2       0  self-corrected  hen      (sounded out), hen
-         2       0  self-corrected  pig      ?, pig
+    Line  Errors  Result          Printed  Heard
+       1       0  self-corrected  2-1      twenty-one, 2-1
+       1       1  misread         1-0      10
+       2       1  told            horse    (told), horse
+       2       0  self-corrected  hen      (sounded out), hen
+       2       0  self-corrected  pig      ?, pig
 
-      No letter pattern caused trouble more than once.
+    No letter pattern caused trouble more than once.
 
-      """
-    expect run_command("score r.txt") == CommandResult { stdout }
-  })
+    """
+  expect run_on("score", marked) == CommandResult { stdout }
 }
