@@ -29,6 +29,13 @@ test "passage prints the passage, from a file or standard input" with scenarios 
   })
 }
 
+test "passage takes out every kind of mark, and nothing else" with scenarios {
+  marked = "[child: Zoë]\r\n[+so]“The café[caff, SC],” she[R] said [[sic]].\r\n\r\n"
+    + "  [SKIP]It was shut.\r\n[STOP]\r\nThe end[-]"
+  stdout = "“The café,” she said [sic].\r\n\r\n  It was shut.\r\nThe end"
+  expect run_on("passage", marked) == CommandResult { stdout }
+}
+
 test "passage gives back any text, whatever is marked above it" (passage: Text) with scenarios {
   with_tool(() => {
     input = "[child: Al]\n" + passage.replace("[", "[[").replace("]", "]]")

@@ -2,6 +2,30 @@
 import server/scenarios { CommandResult }
 import ./main { run_on }
 
+test "parents are quoted a word's last wrong attempt" with scenarios {
+  marked = """
+    [child: Leo]
+    The horse[house, hose] ran to the big[bag, dig, SC] red barn.
+
+    """
+  stdout = """
+    Leo read aloud.
+
+    We scored 8 words and counted 1 mistake. That's an accuracy of 87.5%, or
+    about 87 words right in every 100. This passage is too hard to read
+    alone for now, so it's one to share.
+
+    What went well
+    - Leo noticed and fixed 1 slip without any help ("dig" for "big"). Good
+      readers check themselves like this, and it never counts as a mistake.
+
+    The mistakes that we counted
+    - Leo misread 1 word ("hose" for "horse").
+
+    """
+  expect run_on("parents", marked) == CommandResult { stdout }
+}
+
 test "parents hear of two skills, and then of a pattern in other words" with scenarios {
   marked = """
     [child: Leo]

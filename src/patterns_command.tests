@@ -28,6 +28,21 @@ test "a false start that drops part of a blend is leaving it out" with scenarios
   expect run_on("patterns", marked) == CommandResult { stdout }
 }
 
+test "right sounds before a wrong one, and a fresh start, are no part of a pattern" with scenarios {
+  marked = """
+    At camp[c-, omp-, camp] my cot[c-o-c-a-t, cot] was in the tents[t-e-t-s, tents].
+    I went[wet] to bed.
+
+    """
+  stdout = """
+    Times  Letter pattern         Printed > heard
+        2  mixing up "a" and "o"  camp > omp-, cot > c-o-c-a-t
+        2  leaving out "n"        tents > t-e-t-s, went > wet
+
+    """
+  expect run_on("patterns", marked) == CommandResult { stdout }
+}
+
 test "patterns adds up several readings, each as far as its own stop" with scenarios {
   with_tool(() => {
     write_file("monday", "big[dig][STOP] bad[dad]")

@@ -2,6 +2,62 @@
 import server/scenarios { CommandResult }
 import ./main { run_on }
 
+test "every listed name costs one error, however late in the list it comes" with scenarios {
+  marked = """
+    [names: Ann, Bo, Cy, Di, Ed]
+    Ann, Bo and Cy met Di[T] and Ed[-].
+    Di[T] ran to Ed[?].
+
+    """
+  stdout = """
+    Names             Ann, Bo, Cy, Di, Ed
+    Words             12
+    Errors            2 (rate 1:6)
+    Self-corrections  0
+    Accuracy          83.3%
+    Level             hard
+
+    Line  Errors  Result                Printed  Heard
+       1       1  told                  Di       (told)
+       1       1  omitted               Ed       -
+       2       0  told (name again)     Di       (told)
+       2       0  misread (name again)  Ed       ?
+
+    No letter pattern caused trouble more than once.
+
+    """
+  expect run_on("score", marked) == CommandResult { stdout }
+}
+
+test "skipped lines and insertions each get a row, up to the stop" with scenarios {
+  marked = """
+    [SKIP]We went out.
+    [SKIP, P]It was wet.
+    [SKIP, SC]We ran[+very fast] home[+now, SC].[STOP]
+    [SKIP]The end.
+
+    """
+  school = "skipped lines = one error\n"
+  stdout = """
+    Words             9
+    Errors            4 (rate 1:2)
+    Self-corrections  2 (rate 1:3)
+    Accuracy          55.5%
+    Level             hard
+
+    Line  Errors  Result          Printed       Heard
+       1       1  line skipped    We went out.  -
+       2       1  prompted        (whole line)  (skipped, then read)
+       3       0  self-corrected  (whole line)  (skipped, then read)
+       3       2  inserted                      very fast
+       3       0  self-corrected                now
+
+    No letter pattern caused trouble more than once.
+
+    """
+  expect run_on("score", marked, school) == CommandResult { stdout }
+}
+
 test "the table shows a ? only where the teacher wrote one" with scenarios {
   marked = """
     We won 2-1[twenty-one, 2-1] and lost 1-0[10].
@@ -69,6 +125,13 @@ test "such a word is speech if it's quoted, sounded out or the printed word" wit
 test "help with an insertion is refused with its place" with scenarios {
   stderr = "marks: r.txt:1:9: only SC can follow an insertion, as in [+very big, SC]\n"
   expect run_on("score", "We had a[+big, P] boat.\n") == CommandResult { exit_code: 1, stderr }
+}
+
+test "an attempt that stammers into the word is refused with its place" with scenarios {
+  stderr = "marks: r.txt:1:34: \"h-h-horse\" includes the word itself; "
+    + "put commas between attempts, or use [+word]\n"
+  expect run_on("score", "The cat[c-c-a-t, cat] saw a horse[h-h-horse].\n")
+    == CommandResult { exit_code: 1, stderr }
 }
 
 test "a match score in words is refused, whether it's right or wrong" with scenarios {

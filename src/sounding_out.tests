@@ -143,3 +143,30 @@ test "of single wrong sounds, only a mark's first makes a pattern" with scenario
     """
   expect run_on("score", marked) == CommandResult { stdout }
 }
+
+test "a longer sound after a wrong one makes a pattern, and right sounds never do" with scenarios {
+  marked = """
+    A big[d-, ig-, big] bag[d-, ag-, bag] hid a bad[b-a-b, bad] flip-flop[fl-ip, fl-op, flip-flop].
+
+    """
+  school = "sounding out = error\n"
+  stdout = """
+    Words             7
+    Errors            2 (rate 1:4)
+    Self-corrections  2 (rate 1:2)
+    Accuracy          71.4%
+    Level             hard
+
+    Line  Errors  Result          Printed    Heard
+       1       0  self-corrected  big        d-, ig-, big
+       1       0  self-corrected  bag        d-, ag-, bag
+       1       1  sounded out     bad        (sounded out), bad
+       1       1  sounded out     flip-flop  (sounded out), (sounded out), flip-flop
+
+    Times  Letter pattern         Printed > heard
+        2  mixing up "b" and "d"  big > d-, bag > d-
+        2  leaving out "b"        big > ig-, bag > ag-
+
+    """
+  expect run_on("score", marked, school) == CommandResult { stdout }
+}
