@@ -1,13 +1,10 @@
 // What the teacher helped with is never a self-correction, on a word, an insertion or a line. These
 // go from the marks as they're typed to the score, which the proofs of scoring don't.
-import ./reading
-import ./rules { Rules }
-import ./scoring
+import ./support { score_of }
 
 // Returns the errors and the self-corrections, or none if the file is refused.
 fn counts(file: Str) -> (Int, Int)? {
-  parsed = reading.parse(file) catch _ { return none }
-  score = scoring.score(parsed.events, Rules {})
+  score = score_of(file) catch _ { return none }
   (score.errors, score.self_corrections)
 }
 

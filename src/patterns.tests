@@ -1,5 +1,7 @@
+import ./support { score_of }
+
 fn patterns_in(file: Str) -> Text {
-  found = find(sightings(scoring.score(reading.parse(file).events, Rules {}).findings, Rules {}))
+  found = find(sightings(score_of(file).findings, Rules {}))
   found
     .map(pattern => {
       examples = pattern.examples.map(example => "{example.printed}/{example.said}").join(" ")
@@ -97,7 +99,7 @@ test "each confusion in any attempt is sighted, once for each place" (
     }
   }
 
-  findings = scoring.score(reading.parse(file).events, Rules {}).findings
+  findings = score_of(file).findings
   expect sightings(findings, Rules {})
       .map(seen => "{describe(seen.confusion)} in {seen.example.said}")
     == expected

@@ -1,5 +1,7 @@
+import ./support { score_of }
+
 fn chances_for(file: Str, rules: Rules = Rules {}) -> List<Chance> {
-  chances(scoring.score(reading.parse(file).events, rules).findings)
+  chances(score_of(file, rules).findings)
 }
 
 // Lists a reading's chances, each with the try that missed it.

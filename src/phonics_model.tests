@@ -5,7 +5,7 @@ import ./phonics
 import ./reading
 import ./report
 import ./rules { Rules }
-import ./scoring
+import ./support { score_of }
 
 // Skills go by their first two letters. `close` is wrong but lacks none, and `form` has another
 // ending.
@@ -122,10 +122,8 @@ fn longer(session: Session, times: Int) -> Session {
 }
 
 test "the table shows the model's rows" (sessions: List<Session>, rules: Rules) {
-  chances = sessions.flat_map(session => {
-    phonics.chances(scoring.score(reading.parse(file_of(session)).events, rules).findings)
-  })
-
+  chances =
+    sessions.flat_map(session => phonics.chances(score_of(file_of(session), rules).findings))
   var expected = List<Text>()
   for verdict in ["teach", "unsure", "secure"] {
     for row in rows_with(verdict, sessions.flat_map(session => session.read), rules) {

@@ -1,3 +1,5 @@
+import ./support { score_of }
+
 fn report_on(file: Str) -> Text { write(reading.parse(file), Rules {}) }
 
 test "a reading with no words has no accuracy" {
@@ -38,7 +40,7 @@ test "a long list of examples is cut short" {
 
 test "a skill's examples are each shown once, and cut short" {
   file = "made[mad] Made[Mad] kite[bite, kit, kat] rope[rop] cute[cut] pine[pin]"
-  findings = scoring.score(reading.parse(file).events, Rules {}).findings
+  findings = score_of(file).findings
   expect phonics_table(phonics.standings(phonics.chances(findings), Rules {})) == """
     Missed  Chances  Verdict  Skill     Printed > heard
          6        6  teach    silent e  made > mad, kite > kit, rope > rop, cute > cut, ...

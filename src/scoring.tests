@@ -1,6 +1,8 @@
+import ./support { score_of }
+
 // Returns the words, errors and self-corrections.
 fn totals(file: Str, rules: Rules = Rules {}) -> (Int, Int, Int) {
-  scored = score(reading.parse(file).events, rules)
+  scored = score_of(file, rules)
   (scored.words, scored.errors, scored.self_corrections)
 }
 
@@ -68,7 +70,7 @@ expect totals("horse[house, P, horse, R]", Rules { repeats: :error, prompts: :no
 
 // Returns the verdict on a reading's last word, and what it cost, where sounding out is an error.
 fn at_a_glance(file: Str, rules: Rules = Rules {}) -> (Verdict, Int) {
-  scored = score(reading.parse(file).events, Rules { ..rules, sounding_out: :error })
+  scored = score_of(file, Rules { ..rules, sounding_out: :error })
   last = scored.findings.last() else panic("no words")
   (last.verdict, last.errors)
 }
