@@ -11,7 +11,9 @@ test "a word that's put right unaided is self-corrected" {
     == :self_corrected
 }
 
-expect on_horse("h-, SC") == :self_corrected
+test "SC is a self-correction even after right sounds alone" {
+  expect on_horse("h-, SC") == :self_corrected
+}
 
 test "the last attempt stands" {
   expect on_horse(each("horse, house", "house, SC, hose")) == :misread
@@ -41,14 +43,19 @@ test "a word processor's hyphens are sounding out too" {
   expect on_horse("h{hyphen}or{hyphen}se") == :misread
 }
 
-expect on_horse(each("R", "R, R", "horse, R")) == :repeated
-expect verdict([]) == :right
+test "a word whose only trouble is a repeat is repeated" {
+  expect on_horse(each("R", "R, R", "horse, R")) == :repeated
+}
 
-expect parse("A, I, do not", "The") == [
-  :wrong(Attempt { said: "A", is_part: false }),
-  :wrong(Attempt { said: "I", is_part: false }),
-  :wrong(Attempt { said: "do not", is_part: false }),
-]
+test "a word with no steps is right" { expect verdict([]) == :right }
+
+test "A, I and several words are speech" {
+  expect parse("A, I, do not", "The") == [
+    :wrong(Attempt { said: "A", is_part: false }),
+    :wrong(Attempt { said: "I", is_part: false }),
+    :wrong(Attempt { said: "do not", is_part: false }),
+  ]
+}
 
 test "a slip of the teacher's isn't held against the child" {
   mark = each(
@@ -73,7 +80,9 @@ test "a code that's run together with something else isn't taken for speech" {
   expect parse(mark, "horse") fails Refusal { .. }
 }
 
-expect parse(each("house, sc.", "house, sC", "r."), "horse") fails Refusal { .. }
+test "a code in small letters is refused, with or without a full stop" {
+  expect parse(each("house, sc.", "house, sC", "r."), "horse") fails Refusal { .. }
+}
 
 test "SC isn't taken for speech, whatever its capitals and full stops" {
   code = each("S", "s") + each("", ".", ". ") + each("C", "c") + each("", ".")
@@ -81,7 +90,10 @@ test "SC isn't taken for speech, whatever its capitals and full stops" {
   expect (on_horse(mark) catch _ { return }) == :self_corrected
 }
 
-expect parse("house, S-C", "horse") fails Refusal { .. }
+test "SC with full stops or a hyphen inside it is refused, as is a counted repeat" {
+  expect parse("house, S-C", "horse") fails Refusal { .. }
+  expect parse(each("house, S.C.", "Rx2"), "horse") fails Refusal { .. }
+}
 
 test "a code with a count isn't taken for speech" {
   count = each("*2", "*x2", "* x2", "*X12", "2x*", "*-2", "*.2", "*2.")
@@ -105,9 +117,9 @@ test "a comma between digits is part of a number, unless that would be a guess" 
   expect parse(each("9:", "a:b"), "9") fails Refusal { .. }
 }
 
-expect parse(each("house, S.C.", "Rx2"), "horse") fails Refusal { .. }
-
-expect parse(each("h-h-horse", "house...horse"), "horse") fails Refusal { .. }
+test "an attempt that ends in the word after a hyphen or a dot is refused" {
+  expect parse(each("h-h-horse", "house...horse"), "horse") fails Refusal { .. }
+}
 
 test "a mark that ends on the word itself is refused, or costs nothing" {
   word = each("horse", "I", "don't", "well-fed", "café", "a.m", "1,000")
@@ -125,8 +137,10 @@ test "a longer word that ends in the word is still a misreading" {
   expect verdict(parse(said, printed)) == :misread
 }
 
-expect verdict(parse("w-ell-kn-own", "well-known")) == :misread
-expect verdict(parse("w-e-ll, well-known", "well-known")) == :right
+test "a hyphenated word can be sounded out, and still has to be finished" {
+  expect verdict(parse("w-ell-kn-own", "well-known")) == :misread
+  expect verdict(parse("w-e-ll, well-known", "well-known")) == :right
+}
 
 test "an attempt is sounding out exactly when it breaks the word where the print doesn't" {
   printed = each("badfit", "bad-fit", "b\u{2011}ad-fit", "bad\u{ad}fit")
@@ -144,9 +158,13 @@ test "an attempt is sounding out exactly when it breaks the word where the print
   expect parse(said, printed) == [if is_broken { :started } else { :right }]
 }
 
-expect parse("hor\u{ad}se", each("horse", "hor\u{ad}se")) == [:right]
+test "a soft hyphen doesn't break an attempt into sounds" {
+  expect parse("hor\u{ad}se", each("horse", "hor\u{ad}se")) == [:right]
+}
 
-expect verdict(parse("c-at-", "at")) == :misread
+test "a false start that ends in the word is a misreading, and isn't refused" {
+  expect verdict(parse("c-at-", "at")) == :misread
+}
 
 test "an attempt may be in double quotes, straight or curly" {
   mark = "{each("\"", "“", "”")}{each("house", " house ")}{each("\"", "“", "”")}"

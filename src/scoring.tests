@@ -6,19 +6,33 @@ fn totals(file: Str, rules: Rules = Rules {}) -> (Int, Int, Int) {
   (scored.words, scored.errors, scored.self_corrections)
 }
 
-expect totals("") == (0, 0, 0)
-expect totals("The horse[house, hose, hoss, T] ran[-].") == (3, 2, 0)
-expect totals("The horse[house, SC] ran[+far, SC].") == (3, 0, 2)
-expect totals("The horse[house][STOP] ran[run, SC][+far].\n[SKIP]It fell") == (2, 1, 0)
-expect totals("[STOP]Go[-]") == (0, 0, 0)
+test "an empty file scores nothing" { expect totals("") == (0, 0, 0) }
+
+test "a word costs one error, however many attempts it takes" {
+  expect totals("The horse[house, hose, hoss, T] ran[-].") == (3, 2, 0)
+}
+
+test "a word or an insertion that's put right unaided is no error" {
+  expect totals("The horse[house, SC] ran[+far, SC].") == (3, 0, 2)
+}
+
+test "nothing after the stop is scored" {
+  expect totals("The horse[house][STOP] ran[run, SC][+far].\n[SKIP]It fell") == (2, 1, 0)
+  expect totals("[STOP]Go[-]") == (0, 0, 0)
+}
 
 test "a correction that's typed just as the word is printed is no error" {
   printed = each("Mr.", "a.m.", "dogs’", "'tis", "horse.", "1,000", "9:30")
   expect totals("{printed}[um, {printed}]") == (1, 0, 1)
 }
 
-expect totals("7[six, seven] Mr.[missus, mister]") == (2, 0, 2)
-expect totals("At[+9:30] 9:30[9:15] we[+1,000, SC] had[+2,000] 1,000[100,SC]") == (5, 3, 2)
+test "a number or a title may be corrected as it's said" {
+  expect totals("7[six, seven] Mr.[missus, mister]") == (2, 0, 2)
+}
+
+test "a comma or a colon inside a number doesn't split a mark" {
+  expect totals("At[+9:30] 9:30[9:15] we[+1,000, SC] had[+2,000] 1,000[100,SC]") == (5, 3, 2)
+}
 
 test "insertions, repeats and prompts cost what the rules say" {
   expect totals("The[+big old] horse") == (2, 2, 0)
@@ -49,8 +63,10 @@ test "a line that the child went back to is scored as it was read" {
   expect totals("[SKIP, P]Go on up", Rules { skipped_lines: :not_scored }) == (3, 0, 0)
 }
 
-expect totals("[names: Bob the Builder]\nBob the Builder ran. The[A] dog hid. The[A] end.")
-  == (9, 2, 0)
+test "the little word in a name excuses no other" {
+  expect totals("[names: Bob the Builder]\nBob the Builder ran. The[A] dog hid. The[A] end.")
+    == (9, 2, 0)
+}
 
 test "the little words in a list of names cost an error every time" {
   word = each("The", "And", "Of", "A", "An", "In")
@@ -61,12 +77,18 @@ test "the little words in a list of names cost an error every time" {
   expect totals("[names: {list}]\n{passage}") == (4, 2, 0)
 }
 
-expect totals("[names: Sam, An]\nSam An[T] An[T]") == (3, 1, 0)
+test "a little word that's listed alone is a name" {
+  expect totals("[names: Sam, An]\nSam An[T] An[T]") == (3, 1, 0)
+}
 
-expect totals("[SKIP]One two\rthree four\rfive six") == (6, 2, 0)
+test "a skipped line may end in CR alone" {
+  expect totals("[SKIP]One two\rthree four\rfive six") == (6, 2, 0)
+}
 
-expect totals("horse[house, P, horse, R]", Rules { repeats: :error, prompts: :no_error })
-  == (1, 1, 0)
+test "a prompt that costs nothing doesn't hide a repeat that does" {
+  expect totals("horse[house, P, horse, R]", Rules { repeats: :error, prompts: :no_error })
+    == (1, 1, 0)
+}
 
 // Returns the verdict on a reading's last word, and what it cost, where sounding out is an error.
 fn at_a_glance(file: Str, rules: Rules = Rules {}) -> (Verdict, Int) {

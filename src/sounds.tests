@@ -87,15 +87,31 @@ test "the right sounds before a wrong one are no part of its pattern" {
   expect shown == if slip.ends_with(" omp-") { [] } else { [:mixed_up("a", "o")] }
 }
 
-expect confusions_in("trap", each("t-ta-", "t-r-t-a-")) == [:left_out("r")]
-expect confusions_in("cot", "c-o-cat-") == [:mixed_up("a", "o")]
-expect confusions_in("dog", "d-, bo-") == [:mixed_up("b", "d")]
-expect confusions_in("cat", "k-a-t, cat") == [:mixed_up("c", "k")]
-expect attempts.verdict(attempts.parse("c-, at, cat", "cat")) == :self_corrected
-expect attempts.verdict(attempts.parse(each("1-5", "15-") + ", 1.5", "1.5")) == :self_corrected
-expect attempts.verdict(attempts.parse("dogs", "dog's")) == :misread
-expect attempts.parse(each("-cat", "c-c-a-t", "c-a-c"), "cat") == [:started]
-expect attempts.parse("jack-oʼ-lantern", "jack-o'-lantern") == [:right]
+test "right sounds that are given up for a fresh start are no part of a pattern" {
+  expect confusions_in("trap", each("t-ta-", "t-r-t-a-")) == [:left_out("r")]
+  expect confusions_in("cot", "c-o-cat-") == [:mixed_up("a", "o")]
+}
+
+test "a longer wrong sound makes a pattern, even if it isn't the mark's first" {
+  expect confusions_in("dog", "d-, bo-") == [:mixed_up("b", "d")]
+}
+
+test "sounds go by spelling, so k is wrong for c" {
+  expect confusions_in("cat", "k-a-t, cat") == [:mixed_up("c", "k")]
+}
+
+test "an attempt with no hyphen is whole, and never joins the sounds before it" {
+  expect attempts.verdict(attempts.parse("c-, at, cat", "cat")) == :self_corrected
+}
+
+test "an apostrophe counts in a whole attempt, however it's typed" {
+  expect attempts.verdict(attempts.parse("dogs", "dog's")) == :misread
+  expect attempts.parse("jack-oʼ-lantern", "jack-o'-lantern") == [:right]
+}
+
+test "sounds that spell the word, or start it again, are right but don't say it" {
+  expect attempts.parse(each("-cat", "c-c-a-t", "c-a-c"), "cat") == [:started]
+}
 
 test "sounds that run into the whole word may be a stammer, and are still refused" {
   (printed, mark) = each(("cat", "c-a-t-cat"), ("well-fed", "w-well-fed"), ("42", "f-forty-two"))
@@ -107,7 +123,10 @@ test "a blend's dropped letter is found after right sounds too" {
   expect confusions_in(each("strain", "strap"), mark) == [:left_out("r")]
 }
 
-expect attempts.parse(each("1.-5", "1-.5", "1-.-5-"), "1.5") == [:started]
+test "a decimal point has to be among the sounds, on either side of a hyphen" {
+  expect attempts.parse(each("1.-5", "1-.5", "1-.-5-"), "1.5") == [:started]
+  expect attempts.verdict(attempts.parse(each("1-5", "15-") + ", 1.5", "1.5")) == :self_corrected
+}
 
 test "a sound that only looks like a fresh start doesn't hide what was left out" {
   expect confusions_in("tents", "t-e-t-s") == [:left_out("n")]
