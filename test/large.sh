@@ -1,5 +1,6 @@
 #!/bin/sh
-# Runs the built program on far more than a child could read.
+# Runs the built program on far more than a child could read. The rest is in
+# large_continued.sh, since scripts run side by side, and this one takes nearly a minute.
 set -eu
 
 # A million words, with one error and one self-correction in every ten.
