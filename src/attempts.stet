@@ -1,5 +1,7 @@
 // What happened at one word, and the verdict on it.
 import unicode
+import ./codes
+import ./markup { Refusal }
 import ./sounds { Run }
 import ./spoken
 import ./words
@@ -120,93 +122,6 @@ pub fn was_sounded_out(steps: [Step]) -> Bool {
   steps[..first_right].any(step => step is :started | :wrong(Attempt { is_part: true, .. }))
 }
 
-// Why a mark can't be understood.
-pub data Refusal { message: Text }
-
-const code_breaks = ascii_set(".0123456789")
-
-// Whether a code has been run together with something else, as in SC., R2, house.T or h-T. Before a
-// hyphen, the same letters are a sound.
-fn hides_code(word: Str) -> Bool {
-  word.split_in(code_breaks).any(piece => {
-    (piece.cut_last('-').1 else piece) is "SC" | "T" | "P" | "R" | "STOP" | "SKIP"
-  })
-}
-
-// Whether an attempt ends in SC with other capitals or punctuation, as in s.c., S-C or house-sc. In
-// small letters, s-c is two sounds.
-fn ends_in_loose_sc(said: Str) -> Bool {
-  pieces = said.lower_ascii().replace(".", " ").replace("-", " ").words().map(piece => "{piece}")
-  is_split = pieces.last_items(2).join(" ") == "s c" and not said.ends_with("s-c")
-  (is_split or pieces.last() == "sc") and not said.ends_with("-")
-}
-
-const count_marks = ascii_set("0123456789x.- ")
-
-// Whether an attempt is a code with a count, as in r2 or Rx2. But 2p is two pence.
-fn is_counted_code(said: Str) -> Bool {
-  lower = said.lower_ascii()
-  is_pence = lower.trim_suffix(".").ends_with("p") and not lower.has('x')
-  lower.bytes.any(u8.is_digit)
-    and lower.trim_chars(count_marks) is "sc" | "t" | "p" | "r"
-    and not is_pence
-}
-
-fn can_be_said(c: Char) -> Bool {
-  words.is_word_char(c) or words.is_hyphen(c) or c is ' ' | '\'' | '’' | '.'
-}
-
-// Refuses what's more likely to be a mistyped code than speech, since it would count as an error.
-pub fn check_speech(said: Str) {
-  is_speech = said.char_list().any(words.is_word_char)
-    and unicode.char_indices(said).all(((at, c)) => can_be_said(c) or words.is_in_number(said, at))
-  if not is_speech {
-    fail Refusal { message: "\"{said}\" is neither a code nor a spoken word" }
-  }
-
-  for word in said.words() {
-    bare = word.trim_suffix(".")
-    if bare is "sc" | "Sc" | "sC" | "t" | "p" | "r" {
-      fail Refusal { message: "write the code as {bare.upper_ascii()}, or the sound as {bare}-" }
-    }
-
-    is_in_capitals = word.char_list().all(unicode.is_upper)
-    if hides_code(word) or (is_in_capitals and word is not "A" | "I" | "O") {
-      fail Refusal {
-        message: "\"{said}\" isn't a code here; "
-          + "put commas between steps, and speech in small letters",
-      }
-    }
-  }
-
-  if ends_in_loose_sc(said) or is_counted_code(said) {
-    fail Refusal {
-      message: "\"{said}\" looks like a code; write SC, T, P or R alone, between commas",
-    }
-  }
-}
-
-table code_for(word: Str) -> Str? {
-  "stop" or "stopped"    => "[STOP]"
-  "skip" or "skipped"    => "[SKIP]"
-  "told"                 => "T"
-  "prompt" or "prompted" => "P"
-  "repeat" or "repeated" => "R"
-  "self-corrected"       => "SC"
-  else                   => none
-}
-
-// Refuses a step that may be a code typed as a word. A step that's in quotes never is.
-pub fn check_not_code_word(typed: Str) {
-  word = words.with_plain_hyphens(typed.trim_suffix(".").trim()).lower_ascii()
-  if code_for(word) is some(code) {
-    fail Refusal {
-      message: "{typed} may be meant as a code; "
-        + "write {code} for the code, or \"{word}\" in quotes if the child said it",
-    }
-  }
-}
-
 fn is_unfinished(said: Str) -> Bool {
   said.char_list().last() is some(last) and words.is_hyphen(last)
 }
@@ -254,7 +169,7 @@ fn parse_attempt(said: Str, printed: Str, edit run: Run) -> Step {
   // Speech is never taken for a code.
   claim if succeeds { result is :right | :started | :wrong(_) }
 
-  check_speech(said)
+  codes.check_speech(said)
   aloud = spoken.aloud(printed)
   is_broken = is_broken_up(said, printed)
   said_aloud = if is_broken { "{said}" } else { spoken.aloud(said) }
@@ -331,11 +246,11 @@ fn inside_quotes(typed: Str) -> Str? {
 fn parse_speech(typed: Str, printed: Str, edit run: Run, is_first: Bool) -> Step {
   if inside_quotes(typed) is some(said) { return parse_attempt(said, printed, edit run) }
   step = parse_attempt(typed, printed, edit run) catch refusal {
-    check_not_code_word(typed)  // For TOLD, naming the code is the more useful message.
+    codes.check_not_code_word(typed)  // For TOLD, naming the code is the more useful message.
     fail refusal
   }
 
-  if is_first or step is not :right { check_not_code_word(typed) }
+  if is_first or step is not :right { codes.check_not_code_word(typed) }
   step
 }
 

@@ -1,4 +1,6 @@
-fn on_horse(mark: Str) -> Verdict { verdict(parse(mark, "horse")) }
+import ./markup { Refusal }
+
+pub fn on_horse(mark: Str) -> Verdict { verdict(parse(mark, "horse")) }
 
 test "a word that's never put right is misread or omitted" {
   expect on_horse(each("house", "house, hose, ho use", "?", "house, R", "-, house", "house, -"))
@@ -48,64 +50,6 @@ test "a word whose only trouble is a repeat is repeated" {
 }
 
 test "a word with no steps is right" { expect verdict([]) == :right }
-
-test "A, I and several words are speech" {
-  expect parse("A, I, do not", "The") == [
-    :wrong(Attempt { said: "A", is_part: false }),
-    :wrong(Attempt { said: "I", is_part: false }),
-    :wrong(Attempt { said: "do not", is_part: false }),
-  ]
-}
-
-test "a slip of the teacher's isn't held against the child" {
-  mark = each(
-    "",
-    "house,",
-    "house SC",
-    "house, sc",
-    "house, Sc",
-    "t",
-    "TOLD",
-    "house horse",
-    "P",
-    "--",
-    "a\u{1b}",
-  )
-  expect parse(mark, "horse") fails Refusal { .. }
-}
-
-test "a code that's run together with something else isn't taken for speech" {
-  code = each("SC", "T", "P", "R", "STOP", "SKIP")
-  mark = each("*.", ".*", "*2", "house.*", "h-*", "-*", "house, *.").replace("*", code)
-  expect parse(mark, "horse") fails Refusal { .. }
-}
-
-test "a code in small letters is refused, with or without a full stop" {
-  expect parse(each("house, sc.", "house, sC", "r."), "horse") fails Refusal { .. }
-}
-
-test "SC isn't taken for speech, whatever its capitals and full stops" {
-  code = each("S", "s") + each("", ".", ". ") + each("C", "c") + each("", ".")
-  mark = each("*", "house, *", "house.*", "house-*", "house *").replace("*", code)
-  expect (on_horse(mark) catch _ { return }) == :self_corrected
-}
-
-test "SC with full stops or a hyphen inside it is refused, as is a counted repeat" {
-  expect parse("house, S-C", "horse") fails Refusal { .. }
-  expect parse(each("house, S.C.", "Rx2"), "horse") fails Refusal { .. }
-}
-
-test "a code with a count isn't taken for speech" {
-  count = each("*2", "*x2", "* x2", "*X12", "2x*", "*-2", "*.2", "*2.")
-  expect parse(count.replace("*", each("R", "r", "T", "P", "SC", "sc")), "horse") fails Refusal {
-    ..,
-  }
-}
-
-test "speech that only looks like a code is accepted" {
-  expect on_horse(each("T-", "SC-", "T-shirt", "Tom", "p.m.", "2p", `"stop."`)) == :misread
-  expect on_horse(each("s-c-", "s-c", "c-a-r", "Rex", "disc", "x", "2x")) == :misread
-}
 
 test "a comma between digits is part of a number, unless that would be a guess" {
   expect parse("2,000, 1000", "1,000")

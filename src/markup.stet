@@ -16,6 +16,9 @@ pub data Separated { passage: List<u8>, marks: List<Mark> }
 // Something in a file that can't be understood, and where it starts.
 pub data Mistake { offset: Size, message: Text }
 
+// Why one mark can't be understood. It becomes a Mistake once the mark's place is added.
+pub data Refusal { message: Text }
+
 fn ends_mark(byte: u8) -> Bool { byte is '[' | ']' | '\n' }
 
 // Returns the position of the bracket that closes the mark at the start of `rest`.

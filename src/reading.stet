@@ -1,9 +1,10 @@
 // Turns a marked file into the events of a reading, in the order that they happened.
 import scan
 import unicode
-import ./attempts { Refusal, Step }
+import ./attempts { Step }
+import ./codes
 import ./lines { with_line_feeds }
-import ./markup { Mark, Mistake }
+import ./markup { Mark, Mistake, Refusal }
 import ./words { Span }
 
 // Each `line` is a line of the printed passage, counted from 1.
@@ -148,6 +149,7 @@ fn Parser.add_attempts(edit self, mark: Mark) {
 
   at = @open_word.take()
     else fail Refusal { message: "put all of a word's attempts in one mark, before any [STOP]" }
+
   :word(word) = edit @events[at] else panic("the open word is a word event")
   word.steps = attempts.parse(mark.text, word.printed)
 }
@@ -159,7 +161,7 @@ fn Parser.add_insertion(edit self, mark: Mark, text: Str) {
   }
 
   said = speech.trim()
-  attempts.check_speech(said)
+  codes.check_speech(said)
   line = @lines.line_at(mark.place)
   word_count = words.find(said).size
   @events.push(:insertion(Insertion { line, said, word_count, is_corrected: code is not none }))
@@ -167,6 +169,7 @@ fn Parser.add_insertion(edit self, mark: Mark, text: Str) {
 
 fn Parser.stop(edit self) {
   if @has_stopped { fail Refusal { message: "the reading has already stopped" } }
+
   @has_stopped = true
   @open_word = none
   @events.push(:stop)
@@ -248,6 +251,7 @@ fn Parser.add_detail(edit self, label: Str, value: Str) {
   }
 
   if value.is_empty() { fail Refusal { message: "[{detail.name}: ...] is empty" } }
+
   if value.char_list().any(c => c.is_unsafe_to_print()) {
     fail Refusal { message: "[{detail.name}: ...] has a control character in it" }
   }
@@ -265,7 +269,7 @@ fn Parser.add_mark(edit self, mark: Mark) {
   (first, code) = text.cut(',')
 
   // This comes before the mark's place is checked, since [skip] stands where no attempt could.
-  if text != "STOP" and first.trim() != "SKIP" { attempts.check_not_code_word(first.trim()) }
+  if text != "STOP" and first.trim() != "SKIP" { codes.check_not_code_word(first.trim()) }
   if @unread_until is some(end) and mark.place <= end {
     is_after_last_word = @latest_word() is some(word) and word.end <= mark.place
     if not (text == "STOP" and is_after_last_word) {

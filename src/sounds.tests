@@ -1,6 +1,7 @@
 // These go from sounds as a teacher types them to the steps and the letter patterns.
 import ./attempts { Step }
 import ./confusions { Confusion }
+import ./markup { Refusal }
 
 fn confusions_in(printed: Str, mark: Str) -> List<Confusion> {
   attempts.parse(mark, printed).flat_map(step => {
@@ -115,7 +116,7 @@ test "sounds that spell the word, or start it again, are right but don't say it"
 
 test "sounds that run into the whole word may be a stammer, and are still refused" {
   (printed, mark) = each(("cat", "c-a-t-cat"), ("well-fed", "w-well-fed"), ("42", "f-forty-two"))
-  expect attempts.parse(mark, printed) fails attempts.Refusal { .. }
+  expect attempts.parse(mark, printed) fails Refusal { .. }
 }
 
 test "a blend's dropped letter is found after right sounds too" {

@@ -1,5 +1,6 @@
 // A word that's said rightly is never charged for, whichever way the teacher writes it down.
-import ./attempts { Refusal, Verdict }
+import ./attempts { Verdict }
+import ./markup { Refusal }
 
 fn on_word(printed: Str, mark: Str) -> Verdict { attempts.verdict(attempts.parse(mark, printed)) }
 
@@ -89,6 +90,7 @@ test "figures with a hyphen between digits are never the number that their digit
   in_words = counting().get(10 * left + right) else "a hundred"
   expect attempts.parse(in_words, score) fails Refusal { .. }
   expect attempts.parse("{counting()[left]} to {counting()[right]}", score) fails Refusal { .. }
+
   expect on_word(score, "{in_words}, {score}") == :self_corrected
 }
 
