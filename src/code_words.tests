@@ -1,6 +1,7 @@
 // A word that may be meant as a code is only scored as speech if the teacher has made that plain.
 import ./attempts { Attempt }
 import ./markup { Mistake }
+import ./notation
 import ./reading
 
 table Listed     | text: Str        | code: Str {
@@ -118,8 +119,8 @@ test "the printed word needs quotes only as the first step" {
   printed = each(word.text, word.typed(1), word.text.upper_ascii())
   typed = each(word.text, "{word.typed(1)}.")
   check_refused("{printed}[*{each("", ", R", ", SC")}]", word, typed)
-  expect attempts.parse("\"{typed}\"", printed) == [:right]
-  expect attempts.parse("{each("?", "zoo", "z-", "-", "R", "T", "P")}, {typed}", printed)[1]
+  expect notation.parse("\"{typed}\"", printed) == [:right]
+  expect notation.parse("{each("?", "zoo", "z-", "-", "R", "T", "P")}, {typed}", printed)[1]
     == :right
 }
 
@@ -132,7 +133,7 @@ test "a listed word needs quotes on any other word, however like it" {
 test "a listed word is speech in quotes, but not in capitals" {
   word = each(Listed.all)
   said = each(word.text, "{word.typed(1)}.")
-  expect attempts.parse(each("\"{said}\"", "“{said}”"), "horse")
+  expect notation.parse(each("\"{said}\"", "“{said}”"), "horse")
     == [:wrong(Attempt { said, is_part: word == :self_corrected })]
 
   // Speech with a hyphen may be in capitals, as in U-S-A.
@@ -143,8 +144,8 @@ test "a listed word is speech in quotes, but not in capitals" {
 test "sounding out, insertions and other words need no quotes" {
   word = each(Listed.all).text
   said = each("{word}-", "{word[..1]}-{word[1..]}", "{word}s", "un{word}", "{word} it", "{word}...")
-  expect attempts.parse(said, "horse") is [:wrong(attempt)] and attempt.said == said
+  expect notation.parse(said, "horse") is [:wrong(attempt)] and attempt.said == said
   expect reading.parse("[+{word}]Go").events[0] is :insertion(insertion) and insertion.said == word
 }
 
-expect attempts.parse(each("stop-", "s-t-o-p"), "stop") == [:started]
+expect notation.parse(each("stop-", "s-t-o-p"), "stop") == [:started]

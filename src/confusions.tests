@@ -1,3 +1,5 @@
+import ./notation
+
 fn shown_by(printed: Str, said: Str) -> List<Confusion> {
   in_attempt(printed, Attempt { said, is_part: said.ends_with("-") })
 }
@@ -29,7 +31,7 @@ test "a guess that's nothing like the word shows no confusion" {
 }
 
 test "any attempt that's accepted can be compared with any word" (printed: Text, said: Text) {
-  steps = attempts.parse(said, printed) catch _ { return }
+  steps = notation.parse(said, printed) catch _ { return }
   for step in steps {
     if step is :wrong(attempt) { _ = in_attempt(printed, attempt) }
   }

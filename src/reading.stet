@@ -5,6 +5,7 @@ import ./attempts { Step }
 import ./codes
 import ./lines { with_line_feeds }
 import ./markup { Mark, Mistake, Refusal }
+import ./notation
 import ./words { Span }
 
 // Each `line` is a line of the printed passage, counted from 1.
@@ -133,7 +134,7 @@ fn Parser.add_attempts(edit self, mark: Mark) {
   claim if succeeds {
     old @open_word is some(at)
       and @events.get(at) is some(:word(word))
-      and attempts.parse(mark.text, word.printed) returns word.steps
+      and notation.parse(mark.text, word.printed) returns word.steps
       and (old @spans).get(old @words_passed - 1) is some(span)
       and (old @passage).slice(span.start, span.end) == word.printed
       and @events[..at] == (old @events)[..at]
@@ -151,7 +152,7 @@ fn Parser.add_attempts(edit self, mark: Mark) {
     else fail Refusal { message: "put all of a word's attempts in one mark, before any [STOP]" }
 
   :word(word) = edit @events[at] else panic("the open word is a word event")
-  word.steps = attempts.parse(mark.text, word.printed)
+  word.steps = notation.parse(mark.text, word.printed)
 }
 
 fn Parser.add_insertion(edit self, mark: Mark, text: Str) {

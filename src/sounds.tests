@@ -2,9 +2,10 @@
 import ./attempts { Step }
 import ./confusions { Confusion }
 import ./markup { Refusal }
+import ./notation
 
 fn confusions_in(printed: Str, mark: Str) -> List<Confusion> {
-  attempts.parse(mark, printed).flat_map(step => {
+  notation.parse(mark, printed).flat_map(step => {
     if step is :wrong(attempt) { confusions.in_attempt(printed, attempt) } else { [] }
   })
 }
@@ -44,7 +45,7 @@ test "right sounds are never a slip, however they're typed and wherever the chil
     next += 1
   }
 
-  expect attempts.parse("{mark}-", word.printed).all(step => step == :started)
+  expect notation.parse("{mark}-", word.printed).all(step => step == :started)
 }
 
 type Sound = a | b | ab | ba | d
@@ -63,13 +64,13 @@ type Few = List<Sound> where 1 <= it.size <= 7
 test "any other sounds are a slip, with commas or only hyphens" (drawn: Few) {
   word = each("baby", "abba", "babab", "bad")
   sounds = drawn.map(sound => "{sound.name}")
-  steps = attempts.parse(sounds.join(each("-", "-, ")) + "-, {word}", word)
+  steps = notation.parse(sounds.join(each("-", "-, ")) + "-, {word}", word)
   expect attempts.verdict(steps) == if are_right(sounds, word) { :right } else { :self_corrected }
 }
 
 test "any other step ends a run of sounds" {
   between = each("R", "P", "T", "-", "?", "cot", "cat", "k-")
-  expect attempts.parse("c-, {between}, a-", "cat")[2] is :wrong(_)
+  expect notation.parse("c-, {between}, a-", "cat")[2] is :wrong(_)
 }
 
 test "a single wrong sound makes a pattern only if it's the mark's first" {
@@ -102,21 +103,21 @@ test "sounds go by spelling, so k is wrong for c" {
 }
 
 test "an attempt with no hyphen is whole, and never joins the sounds before it" {
-  expect attempts.verdict(attempts.parse("c-, at, cat", "cat")) == :self_corrected
+  expect attempts.verdict(notation.parse("c-, at, cat", "cat")) == :self_corrected
 }
 
 test "an apostrophe counts in a whole attempt, however it's typed" {
-  expect attempts.verdict(attempts.parse("dogs", "dog's")) == :misread
-  expect attempts.parse("jack-oʼ-lantern", "jack-o'-lantern") == [:right]
+  expect attempts.verdict(notation.parse("dogs", "dog's")) == :misread
+  expect notation.parse("jack-oʼ-lantern", "jack-o'-lantern") == [:right]
 }
 
 test "sounds that spell the word, or start it again, are right but don't say it" {
-  expect attempts.parse(each("-cat", "c-c-a-t", "c-a-c"), "cat") == [:started]
+  expect notation.parse(each("-cat", "c-c-a-t", "c-a-c"), "cat") == [:started]
 }
 
 test "sounds that run into the whole word may be a stammer, and are still refused" {
   (printed, mark) = each(("cat", "c-a-t-cat"), ("well-fed", "w-well-fed"), ("42", "f-forty-two"))
-  expect attempts.parse(mark, printed) fails Refusal { .. }
+  expect notation.parse(mark, printed) fails Refusal { .. }
 }
 
 test "a blend's dropped letter is found after right sounds too" {
@@ -125,8 +126,8 @@ test "a blend's dropped letter is found after right sounds too" {
 }
 
 test "a decimal point has to be among the sounds, on either side of a hyphen" {
-  expect attempts.parse(each("1.-5", "1-.5", "1-.-5-"), "1.5") == [:started]
-  expect attempts.verdict(attempts.parse(each("1-5", "15-") + ", 1.5", "1.5")) == :self_corrected
+  expect notation.parse(each("1.-5", "1-.5", "1-.-5-"), "1.5") == [:started]
+  expect attempts.verdict(notation.parse(each("1-5", "15-") + ", 1.5", "1.5")) == :self_corrected
 }
 
 test "a sound that only looks like a fresh start doesn't hide what was left out" {

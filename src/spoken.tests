@@ -1,8 +1,9 @@
 // A word that's said rightly is never charged for, whichever way the teacher writes it down.
 import ./attempts { Verdict }
 import ./markup { Refusal }
+import ./notation
 
-fn on_word(printed: Str, mark: Str) -> Verdict { attempts.verdict(attempts.parse(mark, printed)) }
+fn on_word(printed: Str, mark: Str) -> Verdict { attempts.verdict(notation.parse(mark, printed)) }
 
 // Counts aloud from 0 to 99.
 fn counting() -> List<Text> {
@@ -59,7 +60,7 @@ test "any other number in words is refused, if an error would rest on it" {
     ("20th", "twentieth"),
     ("5kg", "five kilos"),
   )
-  expect attempts.parse(
+  expect notation.parse(
     each("*", "?, *", "?, *, R").replace("*", in_words),
     figures,
   ) fails Refusal { .. }
@@ -68,8 +69,8 @@ test "any other number in words is refused, if an error would rest on it" {
   expect on_word(figures, each("tent", "6")) == :misread
 }
 
-expect attempts.parse("?, 3rd", "third") fails Refusal { .. }
-expect attempts.parse("seven pounds", "7") fails Refusal { .. }
+expect notation.parse("?, 3rd", "third") fails Refusal { .. }
+expect notation.parse("seven pounds", "7") fails Refusal { .. }
 
 test "a false start isn't taken for the short form of the word" {
   (printed, short) = each(("doctor", "dr"), ("mister", "mr"), ("missus", "mrs"), ("twelve", "12"))
@@ -88,8 +89,8 @@ test "figures with a hyphen between digits are never the number that their digit
   expect on_word(score, "{left}{right}{each("", "-")}, {score}") == :self_corrected
 
   in_words = counting().get(10 * left + right) else "a hundred"
-  expect attempts.parse(in_words, score) fails Refusal { .. }
-  expect attempts.parse("{counting()[left]} to {counting()[right]}", score) fails Refusal { .. }
+  expect notation.parse(in_words, score) fails Refusal { .. }
+  expect notation.parse("{counting()[left]} to {counting()[right]}", score) fails Refusal { .. }
 
   expect on_word(score, "{in_words}, {score}") == :self_corrected
 }
@@ -102,7 +103,7 @@ expect on_word("21", "2-1, 21") == :right
 expect on_word("2\u{ad}1", each("21", "twenty-one")) == :right
 
 fn is_whole(printed: Str, said: Str) -> Bool {
-  attempts.parse("{said}, SC", printed)[0] is :wrong(attempt) and not attempt.is_part
+  notation.parse("{said}, SC", printed)[0] is :wrong(attempt) and not attempt.is_part
 }
 
 test "a wrong number in words is a whole attempt" {
@@ -113,4 +114,4 @@ test "a wrong number in words is a whole attempt" {
 }
 
 expect not is_whole("42", each("twenty-", "twenty-four-", "twen-ty", "a-ten", "twenty-f"))
-expect attempts.parse("2-1", "twenty-one") fails Refusal { .. }
+expect notation.parse("2-1", "twenty-one") fails Refusal { .. }
