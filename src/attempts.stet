@@ -4,9 +4,8 @@
 pub data Attempt {
   said: Text,
   is_part: Bool,
-  // For a part that isn't the mark's first, what the right sounds just before it spell, if
-  // anything.
-  sounds_before: Text? = none,
+  is_later_sound: Bool = false,  // It's a part, and the mark has other sounds before it.
+  spelled_before: Text = "",     // For a part, what the right sounds just before it spell.
 }
 
 pub type Step =

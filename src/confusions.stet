@@ -110,7 +110,7 @@ fn in_column(column: Column) -> List<Confusion> {
 // A false start that carries on from right sounds, as omp- does after c- at "camp", hasn't left
 // them out.
 fn past_sounds_before(columns: [Column], attempt: Attempt) -> [Column] {
-  made = alignment.units(attempt.sounds_before else "").size
+  made = alignment.units(attempt.spelled_before).size
   left_out = columns.find_where(column => column.said is not none) else columns.size
   columns[min(made, left_out)..]
 }
@@ -150,7 +150,7 @@ fn in_false_start(printed: Str, said: Str, attempt: Attempt) -> List<Confusion>?
   // A false start of one sound has nothing else to match, but it's still a misreading. After other
   // sounds, there's no telling which letter it was meant for.
   if said_units is [sound] {
-    if attempt.sounds_before is not none { return [] }
+    if attempt.is_later_sound { return [] }
     return in_column(Column { printed: printed_units.first(), said: sound })
   }
 

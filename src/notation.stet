@@ -90,7 +90,12 @@ fn parse_attempt(said: Str, printed: Str, edit run: Run) -> Step {
     }
   }
 
-  :wrong(Attempt { said, is_part, sounds_before })
+  :wrong(Attempt {
+    said,
+    is_part,
+    is_later_sound: sounds_before is not none,
+    spelled_before: sounds_before else "",
+  })
 }
 
 // On 1999, "nineteen ninety-nine" may be right. That only matters if the child ended on it unaided.

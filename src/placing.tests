@@ -4,18 +4,18 @@ import ./attempts { Attempt, Step }
 import ./reading { Event, Insertion, LateLine, SkippedLine, Word }
 import ./words
 
-table Letters | text: Str {
-  a           | "a"
-  s           | "s"
-  the         | "the"
-  ben         | "Ben"
-  accented    | "é"
-  combining   | "e\u{301}"
-  russian     | "кот"
-  digit       | "7"
-  thousand    | "1,000"
-  time        | "9:30"
-  detail      | "names"
+table Letters | text: Str  | spelling: Str {
+  a           | "a"        | "a"
+  s           | "s"        | "s"
+  the         | "the"      | "the"
+  ben         | "Ben"      | "ben"
+  accented    | "é"        | "é"
+  combining   | "e\u{301}" | "é"
+  russian     | "кот"      | "кот"
+  digit       | "7"        | "7"
+  thousand    | "1,000"    | "1000"
+  time        | "9:30"     | "9:30"
+  detail      | "names"    | "names"
 }
 
 table Joint  | text: Str {
@@ -65,26 +65,6 @@ table Try      | typed: Str {
   corrected    | "?, SC"
 }
 
-fn steps_of(attempt: Try, before: [Try]) -> List<Step> {
-  match attempt {
-    :wrong | :wrong_number => [:wrong(Attempt { said: attempt.typed, is_part: false })]
-    :wrong_start => {
-      is_first = not before.any(earlier => earlier is :start | :wrong_start)
-      sounds_before: Text? = if is_first { none } else { "" }
-      [:wrong(Attempt { said: attempt.typed, is_part: true, sounds_before })]
-    }
-    :quoted => [:wrong(Attempt { said: "zoo", is_part: false })]
-    :start => [:started]
-    :whole | :quoted_whole => [:right]
-    :unclear => [:unclear]
-    :omitted => [:omitted]
-    :repeated => [:repeated]
-    :told => [:told]
-    :prompted => [:prompted, :unclear]
-    :corrected => [:unclear, :right]
-  }
-}
-
 table Extra  | mark: Str         | said: Str    | word_count: Size | is_corrected: Bool {
   word       | "[+so]"           | "so"         | 1                | false
   phrase     | "[+ 2,000 more ]" | "2,000 more" | 2                | false
@@ -118,9 +98,51 @@ fn Place.word(self) -> Text {
 
 fn Place.printed(self) -> Text { "{@punctuation.before}{@word()}{@punctuation.after}" }
 
+// Each right sound is the word's first letters, so a run of them only gets further into a word
+// that repeats those. Between digits, a hyphen is spelled, and a dot can't be passed over.
+fn Place.spelled_by(self, right_sounds: Size) -> Text {
+  if right_sounds == 0 { return "" }
+  sound = @first.spelling
+  is_number = sound[0].is_digit()
+  var spelled = "{sound}"
+  for (joint, letters) in @rest.first_items(right_sounds - 1) {
+    if letters.spelling != sound or (is_number and joint == :dot) { break }
+    if joint == :dot or (is_number and joint == :hyphen) { spelled += joint.text }
+    spelled += sound
+  }
+
+  spelled
+}
+
+fn Place.steps_of(self, attempt: Try, before: [Try]) -> List<Step> {
+  match attempt {
+    :wrong | :wrong_number => [:wrong(Attempt { said: attempt.typed, is_part: false })]
+    :wrong_start => {
+      right_sounds = before.reversed().find_where(earlier => earlier != :start) else before.size
+      [
+        :wrong(Attempt {
+          said: attempt.typed,
+          is_part: true,
+          is_later_sound: before.any(earlier => earlier is :start | :wrong_start),
+          spelled_before: @spelled_by(right_sounds),
+        }),
+      ]
+    }
+    :quoted => [:wrong(Attempt { said: "zoo", is_part: false })]
+    :start => [:started]
+    :whole | :quoted_whole => [:right]
+    :unclear => [:unclear]
+    :omitted => [:omitted]
+    :repeated => [:repeated]
+    :told => [:told]
+    :prompted => [:prompted, :unclear]
+    :corrected => [:unclear, :right]
+  }
+}
+
 fn Place.steps(self) -> List<Step> {
   var steps = List<Step>()
-  for at, attempt in @tries { steps += steps_of(attempt, @tries[..at]) }
+  for at, attempt in @tries { steps += @steps_of(attempt, @tries[..at]) }
   steps
 }
 
@@ -190,27 +212,27 @@ fn Teacher.mark_line(edit self, line: Line) {
   @line += line.ending.lines
 }
 
-// Keeps whether sounds came before a false start, but not what they spell, which sounds.tests
-// covers.
-fn without_spelled_sounds(take events: List<Event>) -> List<Event> {
-  for edit event in events {
-    :word(word) = edit event else continue
-    for edit step in word.steps {
-      if edit step is :wrong(attempt) and attempt.sounds_before is not none {
-        attempt.sounds_before = ""
-      }
-    }
-  }
-
-  events
-}
-
 test "a file is read as just what the teacher meant" (lines: List<Line>) {
   var teacher = Teacher {}
   for line in lines { teacher.mark_line(line) }
   last_word: Event = :word(Word { line: teacher.line, printed: "Ben", name: "ben" })
   events = reading.parse("[names: Ben]\n{teacher.file}Ben").events
-  expect without_spelled_sounds(events) == teacher.meant + [last_word]
+  expect events == teacher.meant + [last_word]
+}
+
+test "a wrong sound knows what a run of right ones spelled, where the word repeats itself" {
+  (first, joint) = (each(Letters.all), each(Joint.all))
+  place = Place {
+    first,
+    rest: [(joint, first), (joint, each(first, Letters.the))],
+    punctuation: :bare,
+    tries: List.filled(each(0..=4), Try.start) + [:wrong_start],
+    is_marked_first: false,
+    extras: [],
+    asks_to_stop: false,
+  }
+
+  expect reading.parse(place.marked()).events is [:word(word)] and word.steps == place.steps()
 }
 
 fn escaped(passage: Str) -> Text { passage.replace("[", "[[").replace("]", "]]") }
