@@ -33,6 +33,9 @@ pub type Verdict =
 
 pub fn Step.is_slip(self) -> Bool { self is :wrong(_) | :unclear | :unwritten | :omitted }
 
+// Whether the step is sounding out, with right sounds or wrong ones.
+pub fn Step.is_sound(self) -> Bool { self is :started | :wrong(Attempt { is_part: true, .. }) }
+
 // Returns the position of the attempt at which the child got the word right for good.
 fn settled_at(steps: [Step]) -> Size? {
   from = if steps.find_last_where(step => step.is_slip()) is some(slip) { slip + 1 } else { 0 }
@@ -112,5 +115,5 @@ pub fn verdict(steps: [Step]) -> Verdict {
 // Whether the child made sounds, right or wrong ones, before first saying the word.
 pub fn was_sounded_out(steps: [Step]) -> Bool {
   first_right = steps.find(:right) else return false
-  steps[..first_right].any(step => step is :started | :wrong(Attempt { is_part: true, .. }))
+  steps[..first_right].any(step => step.is_sound())
 }

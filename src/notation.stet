@@ -3,7 +3,7 @@ import unicode
 import ./attempts { Attempt, Step }
 import ./codes
 import ./markup { Refusal }
-import ./sounds { Run }
+import ./sounds { FreshStart, Run }
 import ./spoken
 import ./words
 
@@ -18,64 +18,98 @@ fn is_broken_up(said: Str, printed: Str) -> Bool {
 
 fn hyphens_in(text: Str) -> Int { words.with_plain_hyphens(text).count("-") }
 
-// A wrong letter moves a word's hyphen, as in gown-up, and twenty-four has one of its own.
-fn may_be_whole(said: Str, printed: Str) -> Bool {
-  not is_unfinished(said)
-    and (hyphens_in(said) <= hyphens_in(printed) or spoken.is_number_in_words(said))
+// What an attempt's hyphens make it. Only a part is surely sounding out. Another attempt with a
+// hyphen is only taken for sounds if it's right with no fresh start inside it, as fl-ip is at
+// "flip-flop", and cho-cho isn't at "choo-choo".
+table Shape  | is_broken_up: Bool | fresh_start: FreshStart? {
+  unbroken   | false              | none
+  as_printed | false              | :nowhere
+  moved      | true               | :at_first_sound
+  part       | true               | :at_any_sound
 }
 
+fn shape_of(said: Str, printed: Str) -> Shape {
+  if is_unfinished(said) { return :part }
+  hyphens = hyphens_in(said)
+  if hyphens == 0 { return :unbroken }
+  if not is_broken_up(said, printed) { return :as_printed }
+
+  // A wrong letter moves a word's hyphen, as in gown-up, and twenty-four has one of its own.
+  if hyphens <= hyphens_in(printed) or spoken.is_number_in_words(said) { :moved } else { :part }
+}
+
+// One way to write the marked word.
+type Wording { text: Text, spelling: Text }
+
+fn Wording.new(take text: Text) -> Wording { Wording { spelling: words.spelling(text), text } }
+
 // A space will do for the hyphen of 2-1, as for any other.
-fn is_said_whole(said: Str, printed: Str) -> Bool {
-  target = words.spelling(printed)
-  is_same = words.spelling(said) == target
-    or (target.has('-') and words.spelling(said.replace(" ", "-")) == target)
-  is_same and not is_broken_up(said, printed)
+fn Wording.is_said_whole(self, said: Str) -> Bool {
+  is_same = words.spelling(said) == @spelling
+    or (@spelling.has('-') and words.spelling(said.replace(" ", "-")) == @spelling)
+  is_same and not is_broken_up(said, @text)
 }
 
 // Returns the end of an attempt if it spells the word after a break, as in h-h-horse. The point of
 // 1.5 is no break.
-fn word_at_end(said: Str, target: Str) -> Str? {
-  if is_unfinished(said) or not words.spelling(said).ends_with(target) { return none }
+fn Wording.at_end_of(self, said: Str) -> Str? {
+  if is_unfinished(said) or not words.spelling(said).ends_with(@spelling) { return none }
   (start, gap) = try unicode.char_indices(said).list().last_where(((at, c)) => {
     is_break =
       c == ' ' or words.is_hyphen(c) or (c == '.' and not words.is_between_digits(said, at))
-    at > 0 and is_break and words.spelling(said[at..]) == target
+    at > 0 and is_break and words.spelling(said[at..]) == @spelling
   })
 
   said[start + gap.utf8_size()..]
 }
 
 // Unlike c-c-a-t, c-cat may be more than sounding out.
-fn runs_into_word(said: Str, printed: Str) -> Bool {
-  word_at_end(said, words.spelling(printed)) is some(end) and is_said_whole(end, printed)
+fn Wording.is_run_into(self, said: Str) -> Bool {
+  @at_end_of(said) is some(end) and @is_said_whole(end)
 }
 
-fn parse_attempt(said: Str, printed: Str, edit run: Run) -> Step {
-  // Speech is never taken for a code.
-  claim if succeeds { result is :right | :started | :wrong(_) }
+// A mark, as far as it has been read.
+type Reader {
+  printed: Wording,
+  aloud: Wording,  // The same, unless the word is a number or a title.
+  steps: List<Step> = [],
+  run: Run? = none,  // The right sounds that the steps end with.
+  has_sounded: Bool = false,
+  has_slipped: Bool = false,
+}
 
-  codes.check_speech(said)
-  aloud = spoken.aloud(printed)
-  is_broken = is_broken_up(said, printed)
-  said_aloud = if is_broken { "{said}" } else { spoken.aloud(said) }
-  if is_said_whole(said, printed) or is_said_whole(said_aloud, aloud) { return :right }
+// A step, and the run that the next one may carry on. Only right sounds leave one, so any other
+// step ends it.
+data Heard { step: Step, run: Run? = none }
 
-  is_part = is_broken and not may_be_whole(said, printed)
-  sounds_before = if is_part { run.so_far() } else { none }
-  has_right_sounds = if is_part {
-    run.add(said)
-  } else {
-    hyphens_in(said) > 0 and run.add_straight(said, may_start_again: is_broken)
-  }
+fn Reader.push(edit self, take heard: Heard) {
+  Heard { step, run } = take heard
+  if step.is_sound() { @has_sounded = true }
+  if step.is_slip() { @has_slipped = true }
+  @steps.push(step)
+  @run = run
+}
 
-  if has_right_sounds and not runs_into_word(said, printed) and not runs_into_word(said, aloud) {
-    return :started
-  }
+// The d-r of "doctor" is two sounds, and not a title to be said in full.
+fn Reader.is_right(self, said: Str, shape: Shape) -> Bool {
+  @printed.is_said_whole(said)
+    or @aloud.is_said_whole(if shape.is_broken_up { "{said}" } else { spoken.aloud(said) })
+}
 
-  target = words.spelling(printed)
-  targets = [target, words.spelling(aloud)]
-  if said.words().any(word => targets.has(words.spelling(word)))
-      or targets.any(spelled => word_at_end(said, spelled) is not none) {
+// Returns the run that the attempt makes or carries on, if it's nothing but right sounds.
+fn Reader.as_right_sounds(self, said: Str, shape: Shape) -> Run? {
+  fresh_start = try shape.fresh_start
+  run = try (@run else Run.new(@printed.text)).followed_by(said, fresh_start)
+  if @printed.is_run_into(said) or @aloud.is_run_into(said) { none } else { run }
+}
+
+// Refuses an attempt that has the right word in it, since that may be a self-correction.
+fn Reader.check_lacks_word(self, said: Str) {
+  has_word = said.words()
+    .map(words.spelling)
+    .any(word => { word == @printed.spelling or word == @aloud.spelling })
+
+  if has_word or @printed.at_end_of(said) is not none or @aloud.at_end_of(said) is not none {
     fail Refusal {
       message: "\"{said}\" includes the word itself; "
         + "put commas between attempts, or use [+word]",
@@ -84,18 +118,31 @@ fn parse_attempt(said: Str, printed: Str, edit run: Run) -> Step {
 
   // On the word 12, the mark 21,12 may be one number or a self-correction.
   if unicode.char_indices(said)
-      .any(((at, c)) => c == ',' and words.spelling(said[at + 1..]) == target) {
+      .any(((at, c)) => c == ',' and words.spelling(said[at + 1..]) == @printed.spelling) {
     fail Refusal {
       message: "\"{said}\" may be one number or two; put a space after the comma, or leave it out",
     }
   }
+}
 
-  :wrong(Attempt {
-    said,
-    is_part,
-    is_later_sound: sounds_before is not none,
-    spelled_before: sounds_before else "",
-  })
+fn Reader.as_wrong(self, said: Str, shape: Shape) -> Attempt {
+  if shape != :part { return Attempt { said, is_part: false } }
+  spelled_before = @run?.spelled() else ""
+  Attempt { said, is_part: true, is_later_sound: @has_sounded, spelled_before }
+}
+
+// Once it's known to be speech, an attempt is the first of these that fits: the word, right sounds,
+// too unclear to accept, or wrong.
+fn Reader.parse_attempt(self, said: Str) -> Heard {
+  // Speech is never taken for a code.
+  claim if succeeds { result.step is :right | :started | :wrong(_) }
+
+  codes.check_speech(said)
+  shape = shape_of(said, @printed.text)
+  if @is_right(said, shape) { return Heard { step: :right } }
+  if @as_right_sounds(said, shape) is some(run) { return Heard { step: :started, run } }
+  @check_lacks_word(said)
+  Heard { step: :wrong(@as_wrong(said, shape)) }
 }
 
 // On 1999, "nineteen ninety-nine" may be right. That only matters if the child ended on it unaided.
@@ -133,15 +180,31 @@ fn inside_quotes(typed: Str) -> Str? {
 
 // Reads a step that isn't a code. A word that may be meant as one needs quotes, unless it's the
 // printed word after another step, as in stop[shop, stop].
-fn parse_speech(typed: Str, printed: Str, edit run: Run, is_first: Bool) -> Step {
-  if inside_quotes(typed) is some(said) { return parse_attempt(said, printed, edit run) }
-  step = parse_attempt(typed, printed, edit run) catch refusal {
+fn Reader.parse_speech(self, typed: Str) -> Heard {
+  if inside_quotes(typed) is some(said) { return @parse_attempt(said) }
+  heard = @parse_attempt(typed) catch refusal {
     codes.check_not_code_word(typed)  // For TOLD, naming the code is the more useful message.
     fail refusal
   }
 
-  if is_first or step is not :right { codes.check_not_code_word(typed) }
-  step
+  if @steps.is_empty() or heard.step is not :right { codes.check_not_code_word(typed) }
+  heard
+}
+
+table step_for(code: Str) -> Step? {
+  "-"  => :omitted
+  "?"  => :unclear
+  "R"  => :repeated
+  "T"  => :told
+  "P"  => :prompted
+  "SC" => :right
+  else => none
+}
+
+fn Reader.add(edit self, typed: Str) {
+  if typed.is_empty() { fail Refusal { message: "this mark has an empty step" } }
+  if typed == "SC" and not @has_slipped { @push(Heard { step: :unwritten }) }
+  @push(if step_for(typed) is some(step) { Heard { step } } else { @parse_speech(typed) })
 }
 
 fn split_at_commas(mark: Str) -> List<Str> {
@@ -155,29 +218,12 @@ fn split_at_commas(mark: Str) -> List<Str> {
   parts
 }
 
-// Reads a mark such as "house, h-, SC" on the word `printed`.
 pub fn parse(mark: Str, printed: Str) -> List<Step> {
   claim if succeeds { result.size > 0 }
 
-  var steps = List<Step>(), has_corrected = false, run = Run.new(printed)
-  for part in split_at_commas(mark) {
-    if steps.last() != :started { run.interrupt() }
-    match part.trim() {
-      "" => fail Refusal { message: "this mark has an empty step" }
-      "-" => steps.push(:omitted)
-      "?" => steps.push(:unclear)
-      "R" => steps.push(:repeated)
-      "T" => steps.push(:told)
-      "P" => steps.push(:prompted)
-      "SC" => {
-        if not has_corrected and not steps.any(step => step.is_slip()) { steps.push(:unwritten) }
-        has_corrected = true
-        steps.push(:right)
-      }
-      typed => steps.push(parse_speech(typed, printed, edit run, is_first: steps.is_empty()))
-    }
-  }
-
+  var reader = Reader { printed: Wording(printed), aloud: Wording(spoken.aloud(printed)) }
+  for part in split_at_commas(mark) { reader.add(part.trim()) }
+  steps = take reader.steps
   if steps.last() is some(:prompted) {
     fail Refusal { message: "after P, write what the child said next, or - or T" }
   }

@@ -25,8 +25,11 @@ fn Form.end_of(self, sound: Str, from: Size) -> Size? {
   if @letters[start..].starts_with(sound) { start + sound.size } else { none }
 }
 
-// The sounds that have been typed one after another in a mark.
-pub type Run { forms: List<Form>, has_begun: Bool = false }
+// Right sounds that have been typed one after another in a mark.
+pub type Run { forms: List<Form> }
+
+// Where the child may have gone back to the word's first letter, among one attempt's sounds.
+pub type FreshStart = at_any_sound | at_first_sound | nowhere
 
 pub fn Run.new(printed: Str) -> Run {
   Run {
@@ -44,40 +47,26 @@ fn Run.add_sound(edit self, sound: Str, may_start_again: Bool) -> Bool {
   @forms.any(form => not form.ends.is_empty())
 }
 
-// Returns whether all the sounds of an attempt such as c-a-t are right.
-pub fn Run.add(edit self, said: Str) -> Bool {
-  @has_begun = true
-  for sound in split(said) {
-    if not @add_sound(sound, may_start_again: true) { return false }
-  }
-
-  true
-}
-
-// The same for an attempt that may be whole. It's only taken for sounds if it's right with no fresh
-// start inside it, as fl-ip is at "flip-flop", and cho-cho isn't at "choo-choo".
-pub fn Run.add_straight(edit self, said: Str, may_start_again: Bool) -> Bool {
+// Returns the run with the sounds of an attempt such as c-a-t added, or none if one is wrong.
+pub fn Run.followed_by(take self, said: Str, fresh_start: FreshStart) -> Run? {
+  var run = self
   for at, sound in split(said) {
-    if not @add_sound(sound, may_start_again and at == 0) { return false }
+    may_start_again = match fresh_start {
+      :at_any_sound => true
+      :at_first_sound => at == 0
+      :nowhere => false
+    }
+
+    if not run.add_sound(sound, may_start_again) { return none }
   }
 
-  @has_begun = true
-  true
+  run
 }
 
-// The next sound will have to start the word again.
-pub fn Run.interrupt(edit self) {
-  for edit form in @forms { form.ends.clear() }
-}
-
-fn Run.longest(self) -> Text {
+// Returns as much of the word as the next sound may carry on from.
+pub fn Run.spelled(self) -> Text {
   starts = @forms.map(form => "{form.letters[..form.ends.max() else 0]}")
   starts.max_by(start => start.size) else panic("a word has two forms")
-}
-
-// Returns as much of the word as the next sound may carry on from, or none before the first sound.
-pub fn Run.so_far(self) -> Text? {
-  if @has_begun { @longest() } else { none }
 }
 
 // Leaves out the right sounds that the child gave up in order to start again. So at "cot",
@@ -87,12 +76,12 @@ pub fn since_fresh_start(said: Str, printed: Str) -> Text {
   if sounds is [only] { return only }
   var run = Run.new(printed)
   for at, sound in sounds {
-    start = run.longest()
+    start = run.spelled()
     if run.add_sound(sound, may_start_again: true) { continue }
     rest = sounds[at..].join("")
     is_fresh = alignment.units(sound).first() == alignment.units(start).first()
     return if is_fresh { rest } else { start + rest }
   }
 
-  run.longest()
+  run.spelled()
 }
