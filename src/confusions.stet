@@ -1,6 +1,7 @@
 // What one wrong attempt shows about the letters that a child finds hard.
 import ./alignment { Column }
 import ./attempts { Attempt }
+import ./endings
 import ./skills
 import ./sounds
 import ./words
@@ -13,50 +14,10 @@ pub type Confusion =
   | ending(Text)  // An ending was dropped, added or changed.
   | order         // The right letters were read in the wrong order.
 
-const endings: [Str] = ["ing", "est", "ed", "er", "es", "ly", "'s", "s"]
-
-// Returns the words that may become `rest` before an ending, as like, run and cry do in liked,
-// running and cried. A plain s changes nothing, and never follows another.
-fn stems(rest: Str, suffix: Str) -> List<Text> {
-  if suffix is "s" | "'s" {
-    return if suffix == "s" and rest.ends_with("s") { [] } else { [rest] }
-  }
-
-  var found: List<Text> = [rest, "{rest}e"]
-  if rest.strip_suffix("i") is some(start) { found.push("{start}y") }
-  if rest.char_list() is [.., before, last] and before == last {
-    found.push(rest.trim_suffix("{last}"))
-  }
-
-  found
-}
-
-data Split { stem: Text, ending: Text }
-
-// Spelling alone can't say whether flower is flow and er, so this returns every possibility.
-fn splits(word: Str) -> List<Split> {
-  var found: List<Split> = [Split { stem: word, ending: "" }]
-  for suffix in endings {
-    rest = word.strip_suffix(suffix) else continue
-    if rest.size < 2 or not alignment.has_vowel(rest) { continue }
-    for stem in stems(rest, suffix) {
-      found.push(Split { stem, ending: if suffix == "es" { "s" } else { suffix } })
-    }
-  }
-
-  found
-}
-
-fn changed_ending(printed: Str, said: Str) -> Text? {
-  heard = splits(said)
-  for meant in splits(printed) {
-    other = heard.first_where(split => split.stem == meant.stem and split.ending != meant.ending)
-      else continue
-    return if meant.ending.is_empty() { other.ending } else { meant.ending }
-  }
-
-  none
-}
+pub type Comparison =
+  | guess  // It's too unlike the word to show anything.
+  | changed_ending(Text)
+  | misread(List<Confusion>)  // It's close to the word, but may show no confusion.
 
 // Whether the teacher writes l or ll for a sound says nothing about the child.
 fn undoubled(unit: Str) -> Str {
@@ -144,42 +105,44 @@ fn letters_to_compare(printed: Str, said: Str, since_fresh_start: Str) -> Text {
     else panic("there are two candidates")
 }
 
-fn in_false_start(printed: Str, said: Str, attempt: Attempt) -> List<Confusion>? {
+fn in_false_start(printed: Str, said: Str, attempt: Attempt) -> Comparison {
   (printed_units, said_units) = (alignment.units(printed), alignment.units(said))
 
   // A false start of one sound has nothing else to match, but it's still a misreading. After other
   // sounds, there's no telling which letter it was meant for.
   if said_units is [sound] {
-    if attempt.is_later_sound { return [] }
-    return in_column(Column { printed: printed_units.first(), said: sound })
+    if attempt.is_later_sound { return :misread([]) }
+    return :misread(in_column(Column { printed: printed_units.first(), said: sound }))
   }
 
   if align_blend(printed, said) is some(blend) {
-    return past_sounds_before(blend, attempt).filter_map(column => {
+    return :misread(past_sounds_before(blend, attempt).filter_map(column => {
       if column.said is none { :left_out(try column.printed) } else { none }
-    })
+    }))
   }
 
   columns = alignment.align_start(printed_units, said_units)
   if is_near_miss(columns) {
-    past_sounds_before(columns, attempt).flat_map(in_column)
+    :misread(past_sounds_before(columns, attempt).flat_map(in_column))
   } else {
-    none
+    :guess
   }
 }
 
-// Returns none for a guess that's too unlike the word to show anything.
-pub fn compare(word: Str, attempt: Attempt) -> List<Confusion>? {
+pub fn compare(word: Str, attempt: Attempt) -> Comparison {
   (word_spelling, attempt_spelling) = (words.spelling(word), words.spelling(attempt.said))
   (printed, said) = (words.letters_of(word_spelling), words.letters_of(attempt_spelling))
-  if printed == said { return [] }
+  if printed == said { return :misread([]) }
   if attempt.is_part {
     latest = words.letters_of(sounds.since_fresh_start(attempt.said, word))
     return in_false_start(printed, letters_to_compare(printed, said, latest), attempt)
   }
 
-  if changed_ending(word_spelling, attempt_spelling) is some(ending) { return [:ending(ending)] }
-  if printed.char_list().sorted() == said.char_list().sorted() { return [:order] }
+  if endings.changed(word_spelling, attempt_spelling) is some(ending) {
+    return :changed_ending(ending)
+  }
+
+  if printed.char_list().sorted() == said.char_list().sorted() { return :misread([:order]) }
 
   (printed_units, said_units) = (alignment.units(printed), alignment.units(said))
   columns = alignment.align(printed_units, said_units)
@@ -189,7 +152,13 @@ pub fn compare(word: Str, attempt: Attempt) -> List<Confusion>? {
   is_close = is_near_miss(columns)
     or (said.char_count() <= printed.char_count()
       and 2 * shared_units(printed_units, said_units) >= printed_units.size)
-  if is_close { columns.flat_map(in_column) } else { none }
+  if is_close { :misread(columns.flat_map(in_column)) } else { :guess }
 }
 
-pub fn in_attempt(word: Str, attempt: Attempt) -> List<Confusion> { compare(word, attempt) else [] }
+pub fn in_attempt(word: Str, attempt: Attempt) -> List<Confusion> {
+  match take compare(word, attempt) {
+    :guess => []
+    :changed_ending(ending) => [:ending(ending)]
+    :misread(found) => found
+  }
+}

@@ -100,7 +100,7 @@ test "an attempt that's no longer than its word is a guess exactly when it keeps
     if heard == unit.right { kept += 1 }
   }
 
-  expect (compare(printed, Attempt { said, is_part: false }) is none) == (2 * kept < units)
+  expect (compare(printed, Attempt { said, is_part: false }) is :guess) == (2 * kept < units)
 }
 
 test "a longer attempt, or a false start, has to share half of its own letters and teams too" {

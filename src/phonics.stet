@@ -13,9 +13,10 @@ type Try = right | changed_ending | wrong(Text)
 fn as_try(step: Step, printed: Str) -> Try? {
   match step {
     :right => :right
-    :wrong(attempt) if not attempt.is_part => {
-      shown = try confusions.compare(printed, attempt)
-      if shown is [:ending(_)] { :changed_ending } else { :wrong(attempt.said) }
+    :wrong(attempt) if not attempt.is_part => match confusions.compare(printed, attempt) {
+      :guess => none
+      :changed_ending(_) => :changed_ending
+      :misread(_) => :wrong(attempt.said)
     }
     :wrong(_) | :unclear | :unwritten | :omitted | :started | :repeated | :told | :prompted => none
   }
