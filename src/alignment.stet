@@ -27,6 +27,17 @@ pub fn units(spelling: Str) -> List<Text> {
 // A unit with nothing opposite it was left out or added.
 pub data Column { printed: Text?, said: Text? }
 
+// Whether the teacher writes l or ll for a sound says nothing about the child.
+pub fn undoubled(unit: Str) -> Str {
+  letter = unit.first_chars(1)
+  if unit[letter.size..] == letter and not has_vowel(letter) { letter } else { unit }
+}
+
+pub fn Column.is_match(self) -> Bool {
+  (some(printed), some(said)) = (@printed, @said) else return false
+  undoubled(printed) == undoubled(said)
+}
+
 const gap_cost = 3
 
 pub fn has_vowel(unit: Str) -> Bool {

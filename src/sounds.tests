@@ -130,6 +130,10 @@ test "a decimal point has to be among the sounds, on either side of a hyphen" {
   expect attempts.verdict(notation.parse(each("1-5", "15-") + ", 1.5", "1.5")) == :self_corrected
 }
 
+test "what's left after a fresh start may be a single sound" {
+  expect confusions_in("stamp", "st-s-h-") == [:mixed_up("s", "sh")]
+}
+
 test "a sound that only looks like a fresh start doesn't hide what was left out" {
   expect confusions_in("tents", "t-e-t-s") == [:left_out("n")]
   expect confusions_in("flip-flop", "fli-fl-o") == [:left_out("p")]
