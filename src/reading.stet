@@ -261,34 +261,48 @@ fn Parser.add_detail(edit self, label: Str, value: Str) {
   @details[detail] = value
 }
 
+type MarkKind = stop | skip(code: Str?) | detail(label: Str, value: Str) | insertion(Str) | attempts
+
+// A code that's typed as a word is refused here, before the mark's place is checked, since [skip]
+// stands where no attempt could.
+fn kind_of(text: Str) -> MarkKind {
+  if text == "STOP" { return :stop }
+  (first, code) = text.cut(',')
+  if first.trim() == "SKIP" { return :skip(code) }
+  codes.check_not_code_word(first.trim())
+  if words.cut_outside_numbers(text, ':') is (label, some(value)) {
+    return :detail(label.trim(), value.trim())
+  }
+
+  if text.strip_prefix("+") is some(inserted) { :insertion(inserted) } else { :attempts }
+}
+
+// The only mark that a skipped line can have is a stop after its last word.
+fn Parser.check_line_was_read(self, mark: Mark, kind: MarkKind) {
+  end = @unread_until else return
+  is_final_stop = kind is :stop and @latest_word() is some(word) and word.end <= mark.place
+  if mark.place <= end and not is_final_stop {
+    fail Refusal {
+      message: "this line was skipped; if the child went back to it, write [SKIP, SC]",
+    }
+  }
+}
+
 fn Parser.add_mark(edit self, mark: Mark) {
   claim if succeeds { @marks_taken() == (old self).marks_taken() + 1 }
   claim if succeeds and mark.text.trim() == "STOP" { @events.last() is some(:stop) }
 
   @pass_words_before(mark.place)
-  text = mark.text.trim()
-  (first, code) = text.cut(',')
-
-  // This comes before the mark's place is checked, since [skip] stands where no attempt could.
-  if text != "STOP" and first.trim() != "SKIP" { codes.check_not_code_word(first.trim()) }
-  if @unread_until is some(end) and mark.place <= end {
-    is_after_last_word = @latest_word() is some(word) and word.end <= mark.place
-    if not (text == "STOP" and is_after_last_word) {
-      fail Refusal {
-        message: "this line was skipped; if the child went back to it, write [SKIP, SC]",
-      }
-    }
-  }
-
+  kind = kind_of(mark.text.trim())
+  @check_line_was_read(mark, kind)
   @check_place(mark)
-  if text == "STOP" { return @stop() }
-  if first.trim() == "SKIP" { return @add_skip(mark, code) }
-  if words.cut_outside_numbers(text, ':') is (label, some(value)) {
-    return @add_detail(label.trim(), value.trim())
+  match kind {
+    :stop => @stop()
+    :skip(code) => @add_skip(mark, code)
+    :detail(label, value) => @add_detail(label, value)
+    :insertion(text) => @add_insertion(mark, text)
+    :attempts => @add_attempts(mark)
   }
-
-  if text.strip_prefix("+") is some(inserted) { return @add_insertion(mark, inserted) }
-  @add_attempts(mark)
 }
 
 pub fn parse(file: Str) -> Reading {
