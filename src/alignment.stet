@@ -2,27 +2,7 @@
 // letter or a team such as sh or igh, so that "ship" read as "sip" is trouble with sh, and not with
 // h.
 
-// Longer teams come first. A doubled letter is a team too.
-pub const teams: List<Text> = """
-  eigh ough igh tch dge
-  ch ck kn ng ph qu sh th wh wr
-  ai au aw ay ea ew ey ie oa oi ou ow oy ue
-  ar er ir or ur
-  """.words()
-  .map(team => "{team}")
-
-pub fn units(spelling: Str) -> List<Text> {
-  var found = List<Text>(), rest = spelling
-  while not rest.is_empty() {
-    letter = rest.first_chars(1)
-    unit = teams.first_where(team => rest.starts_with(team))
-      else if rest[letter.size..].starts_with(letter) { letter.repeat(2) } else { "{letter}" }
-    rest = rest[unit.size..]
-    found.push(unit)
-  }
-
-  found
-}
+import ./alphabet { has_vowel }
 
 // A unit with nothing opposite it was left out or added.
 pub data Column { printed: Text?, said: Text? }
@@ -39,10 +19,6 @@ pub fn Column.is_match(self) -> Bool {
 }
 
 const gap_cost = 3
-
-pub fn has_vowel(unit: Str) -> Bool {
-  unit.bytes.any(letter => letter is 'a' | 'e' | 'i' | 'o' | 'u' | 'y')
-}
 
 // Readers mistake a unit for one that shares a letter, or else for one of its own kind.
 fn pair_cost(printed: Str, said: Str) -> Int {

@@ -1,3 +1,5 @@
+import ./alphabet { units }
+
 fn show(columns: [Column]) -> Text {
   columns
     .map(column => {
@@ -10,9 +12,6 @@ fn show(columns: [Column]) -> Text {
 fn whole(printed: Str, said: Str) -> Text { show(align(units(printed), units(said))) }
 fn start(printed: Str, said: Str) -> Text { show(align_start(units(printed), units(said))) }
 
-expect units("thoughtless").join(" ") == "th ough t l e ss"
-expect units("créée").join(" ") == "c r éé e"
-
 expect whole("big", "dig") == "b>d i g"
 expect whole("ship", "sip") == "sh>s i p"
 expect whole("horse", "house") == "h or>ou s e"
@@ -24,8 +23,6 @@ expect whole("", "") == ""
 expect start("dog", "b") == "d>b"
 expect start("string", "sti") == "s t r> i"
 expect start("boat", "blo") == "b >l oa>o"
-
-test "units spell the word" (word: Text) { expect units(word).join("") == word }
 
 // Tries every alignment.
 fn lowest_cost(printed: [Text], said: [Text]) -> Int {

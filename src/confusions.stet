@@ -1,5 +1,6 @@
 // What one wrong attempt shows about the letters that a child finds hard.
 import ./alignment { Column }
+import ./alphabet
 import ./attempts { Attempt }
 import ./endings
 import ./false_starts
@@ -42,14 +43,14 @@ fn in_whole_attempt(word_spelling: Str, said_spelling: Str) -> Comparison {
   }
 
   if printed.char_list().sorted() == said.char_list().sorted() { return :misread([:order]) }
-  columns = alignment.align(alignment.units(printed), alignment.units(said))
+  columns = alignment.align(alphabet.units(printed), alphabet.units(said))
   if is_guess(columns, is_part: false) { :guess } else { :misread(columns.flat_map(in_column)) }
 }
 
 // A false start that carries on from right sounds, as omp- does after c- at "camp", hasn't left
 // them out.
 fn past_sounds_before(columns: [Column], attempt: Attempt) -> [Column] {
-  made = alignment.units(attempt.spelled_before).size
+  made = alphabet.units(attempt.spelled_before).size
   left_out = columns.find_where(column => column.said is not none) else columns.size
   columns[min(made, left_out)..]
 }

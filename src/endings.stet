@@ -1,5 +1,5 @@
 // Tells when an attempt is the printed word with another ending.
-import ./alignment
+import ./alphabet
 
 const suffixes: [Str] = ["ing", "est", "ed", "er", "es", "ly", "'s", "s"]
 
@@ -26,7 +26,7 @@ fn splits(word: Str) -> List<Split> {
   var found: List<Split> = [Split { stem: word, ending: "" }]
   for suffix in suffixes {
     rest = word.strip_suffix(suffix) else continue
-    if rest.size < 2 or not alignment.has_vowel(rest) { continue }
+    if rest.size < 2 or not alphabet.has_vowel(rest) { continue }
     for stem in stems(rest, suffix) {
       found.push(Split { stem, ending: if suffix == "es" { "s" } else { suffix } })
     }

@@ -1,5 +1,6 @@
 // Lines up a false start, which is sounding out that went wrong, with the start of its word.
 import ./alignment { Column }
+import ./alphabet
 import ./skills
 import ./sounds
 import ./words
@@ -30,7 +31,7 @@ fn align_blend(printed: Str, printed_units: [Text], said: Str) -> List<Column>? 
 data Fit { said_units: List<Text>, columns: List<Column>, is_blend: Bool }
 
 fn Fit.new(printed: Str, printed_units: [Text], said: Str) -> Fit {
-  said_units = alignment.units(said)
+  said_units = alphabet.units(said)
   if align_blend(printed, printed_units, said) is some(columns) {
     return Fit { said_units, columns, is_blend: true }
   }
@@ -52,10 +53,10 @@ pub fn line_up(word: Str, false_start: Str) -> Lineup {
   said = words.letters_of(words.spelling(false_start))
   if printed == said { return :whole_word }
   latest = words.letters_of(sounds.since_fresh_start(false_start, word))
-  printed_units = alignment.units(printed)
+  printed_units = alphabet.units(printed)
 
   // This is the commonest false start, and aligning it would only cost time.
-  if latest == said and as_one_sound(printed_units, alignment.units(said)) is some(lineup) {
+  if latest == said and as_one_sound(printed_units, alphabet.units(said)) is some(lineup) {
     return lineup
   }
 

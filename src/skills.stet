@@ -1,6 +1,6 @@
 // The phonics skills that a word calls for, and whether an attempt shows them. All of it goes by
 // spelling.
-import ./alignment
+import ./alphabet { consonants, vowels }
 import ./words
 
 pub type Skill = silent_e | starting_blends | final_blends | team(Text)
@@ -13,9 +13,6 @@ pub fn Skill.label(self) -> Text {
     :team(team) => team
   }
 }
-
-const consonants = ascii_set("bcdfghjklmnpqrstvwxz")
-const vowels = ascii_set("aeiouy")
 
 // Returns the vowel before a silent e, as in kite, kites and smiled.
 fn long_vowel(letters: Str) -> u8? {
@@ -30,7 +27,7 @@ fn long_vowel(letters: Str) -> u8? {
 
 pub fn starting_blend(letters: Str) -> Str? {
   start = letters[..letters.bytes.skip(0, consonants)]
-  is_blend = 2 <= start.size < letters.size and alignment.units(start).size > 1
+  is_blend = 2 <= start.size < letters.size and alphabet.units(start).size > 1
   if is_blend { start } else { none }
 }
 
@@ -47,7 +44,7 @@ fn final_blend(letters: Str) -> Str? {
 
 // A team is listed each time that it occurs.
 fn teams_in(letters: Str) -> List<Text> {
-  alignment.units(letters).filter(unit => unit is "ee" | "oo" or alignment.teams.has(unit))
+  alphabet.units(letters).filter(unit => alphabet.teams.has(unit))
 }
 
 const sight_words: List<Text> = """
@@ -109,4 +106,4 @@ pub fn is_lacking(skill: Skill, printed: Str, said: Str) -> Bool {
   }
 }
 
-fn times_in(letters: Str, team: Str) -> Int { alignment.units(letters).count(unit => unit == team) }
+fn times_in(letters: Str, team: Str) -> Int { alphabet.units(letters).count(unit => unit == team) }

@@ -1,3 +1,5 @@
+import ./alphabet
+
 fn called_for(printed: Str) -> Text { in_word(printed).map(skill => skill.label()).join(", ") }
 
 fn has_skill(printed: Str, skill: Skill) -> Bool { in_word(printed).has(skill) }
@@ -34,7 +36,8 @@ test "a final blend needs a vowel somewhere before it" {
 expect called_for(each("milk", "kept", "act", "a", "s", "ed")) == ""
 
 test "every team is a skill, but of doubled letters only ee and oo" {
-  team = each(alignment.teams + ["ee", "oo"])
+  team = each(alphabet.teams)
+  expect alphabet.teams.has("ee") and alphabet.teams.has("oo")
   expect called_for("ab{team.upper_ascii()}") == team
   expect called_for(each("hill", "miss", "baa", "egg")) == ""
 }

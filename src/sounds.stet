@@ -1,6 +1,6 @@
 // Follows the sounds that a child makes at a word. Sounds are right if, joined, they spell how the
 // word starts, and the child may start again at any of them.
-import ./alignment
+import ./alphabet
 import ./spoken
 import ./words
 
@@ -79,7 +79,7 @@ pub fn since_fresh_start(said: Str, printed: Str) -> Text {
     start = run.spelled()
     if run.add_sound(sound, may_start_again: true) { continue }
     rest = sounds[at..].join("")
-    is_fresh = alignment.units(sound).first() == alignment.units(start).first()
+    is_fresh = alphabet.units(sound).first() == alphabet.units(start).first()
     return if is_fresh { rest } else { start + rest }
   }
 
