@@ -36,7 +36,8 @@ fn in_column(column: Column) -> List<Confusion> {
 }
 
 fn in_whole_attempt(word_spelling: Str, said_spelling: Str) -> Comparison {
-  (printed, said) = (words.letters_of(word_spelling), words.letters_of(said_spelling))
+  printed = words.without_punctuation(word_spelling)
+  said = words.without_punctuation(said_spelling)
   if printed == said { return :misread([]) }
   if endings.changed(word_spelling, said_spelling) is some(ending) {
     return :changed_ending(ending)

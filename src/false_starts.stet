@@ -49,10 +49,10 @@ fn as_one_sound(printed_units: [Text], said_units: [Text]) -> Lineup? {
 }
 
 pub fn line_up(word: Str, false_start: Str) -> Lineup {
-  printed = words.letters_of(words.spelling(word))
-  said = words.letters_of(words.spelling(false_start))
+  printed = words.without_punctuation(words.spelling(word))
+  said = words.without_punctuation(words.spelling(false_start))
   if printed == said { return :whole_word }
-  latest = words.letters_of(sounds.since_fresh_start(false_start, word))
+  latest = words.without_punctuation(sounds.since_fresh_start(false_start, word))
   printed_units = alphabet.units(printed)
 
   // This is the commonest false start, and aligning it would only cost time.

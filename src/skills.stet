@@ -77,12 +77,10 @@ fn is_contraction(word: Str) -> Bool {
   false
 }
 
-fn letters_in(word: Str) -> Text { words.letters_of(words.spelling(word)) }
-
 // A sight word calls for none. Nor does a contraction, or a word with a digit or a letter outside
 // a to z.
 pub fn in_word(printed: Str) -> Set<Skill> {
-  letters = letters_in(printed)
+  letters = words.without_punctuation(words.spelling(printed))
   var found = Set<Skill>()
   if not is_from_a_to_z(printed) or is_sight_word(letters) or is_contraction(printed) {
     return found
@@ -97,7 +95,8 @@ pub fn in_word(printed: Str) -> Set<Skill> {
 
 // Whether what was said lacks the part of the printed word that calls for the skill.
 pub fn is_lacking(skill: Skill, printed: Str, said: Str) -> Bool {
-  (meant, heard) = (letters_in(printed), letters_in(said))
+  meant = words.without_punctuation(words.spelling(printed))
+  heard = words.without_punctuation(words.spelling(said))
   match skill {
     :silent_e => long_vowel(heard) != long_vowel(meant)
     :starting_blends => starting_blend(heard) != starting_blend(meant)

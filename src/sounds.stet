@@ -4,25 +4,28 @@ import ./alphabet
 import ./spoken
 import ./words
 
-// An apostrophe can't be heard.
-fn letters_in(text: Str) -> Text { words.spelling(text).replace("'", "") }
-
 // The point of 1.-5 stays between its digits, since a spelling has none at either end.
 fn split(said: Str) -> List<Text> {
   plain = words.with_plain_hyphens(said).replace(".-", ".").replace("-.", ".")
-  plain.split('-').map(letters_in).filter(sound => not sound.is_empty())
+  plain.split('-')
+    .map(sound => words.without_apostrophes(words.spelling(sound)))
+    .filter(sound => not sound.is_empty())
 }
 
 // One way to spell the word, and each place in it that the sounds may have reached. After b-a-b,
 // the child may be one letter into "baby", or three.
-type Form { letters: Text, ends: List<Size> = [] }
+type Form { spelling: Text, ends: List<Size> = [] }
+
+fn Form.new(word: Str) -> Form {
+  Form { spelling: words.without_apostrophes(words.spelling(word)) }
+}
 
 // The hyphen of 2-1 and the full stop of a.m. are no sounds, but the point of 1.5 is.
 fn Form.end_of(self, sound: Str, from: Size) -> Size? {
-  next = @letters.get(from)
-  is_gap = next == '-' or (next == '.' and not words.is_between_digits(@letters, from))
+  next = @spelling.get(from)
+  is_gap = next == '-' or (next == '.' and not words.is_between_digits(@spelling, from))
   start = if is_gap { from + 1 } else { from }
-  if @letters[start..].starts_with(sound) { start + sound.size } else { none }
+  if @spelling[start..].starts_with(sound) { start + sound.size } else { none }
 }
 
 // Right sounds that have been typed one after another in a mark.
@@ -31,11 +34,7 @@ pub type Run { forms: List<Form> }
 // Where the child may have gone back to the word's first letter, among one attempt's sounds.
 pub type FreshStart = at_any_sound | at_first_sound | nowhere
 
-pub fn Run.new(printed: Str) -> Run {
-  Run {
-    forms: [printed, spoken.aloud(printed)[..]].map(form => Form { letters: letters_in(form) }),
-  }
-}
+pub fn Run.new(printed: Str) -> Run { Run { forms: [Form(printed), Form(spoken.aloud(printed))] } }
 
 // Returns whether the sound is right.
 fn Run.add_sound(edit self, sound: Str, may_start_again: Bool) -> Bool {
@@ -65,7 +64,7 @@ pub fn Run.followed_by(take self, said: Str, fresh_start: FreshStart) -> Run? {
 
 // Returns as much of the word as the next sound may carry on from.
 pub fn Run.spelled(self) -> Text {
-  starts = @forms.map(form => "{form.letters[..form.ends.max() else 0]}")
+  starts = @forms.map(form => "{form.spelling[..form.ends.max() else 0]}")
   starts.max_by(start => start.size) else panic("a word has two forms")
 }
 

@@ -85,7 +85,7 @@ fn is_thousands_comma(text: Str, at: Size) -> Bool {
 
 const edge_punctuation = ascii_set(".'")
 
-// Returns the letters that a listener would go by. Capitals, hyphens, spaces and the way an accent
+// Returns the spelling that a listener would go by. Capitals, hyphens, spaces and the way an accent
 // or an apostrophe was typed make no difference. Nor does punctuation at either end, which `find`
 // leaves out of Mr. and dogs', but a teacher would type. A hyphen between digits stays, since 2-1
 // isn't 21.
@@ -117,7 +117,10 @@ pub fn breaks(word: Str) -> Set<Int> {
   found
 }
 
-// An apostrophe can't be heard.
-pub fn letters_of(spelling: Str) -> Text {
+// Sounding out goes by this. An apostrophe can't be heard, but the point of 1.5 can.
+pub fn without_apostrophes(spelling: Str) -> Text { spelling.replace("'", "") }
+
+// Letter patterns and skills go by this, which keeps only letters and digits.
+pub fn without_punctuation(spelling: Str) -> Text {
   spelling.char_list().filter(is_word_char).map(letter => "{letter}").join("")
 }

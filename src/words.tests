@@ -15,6 +15,11 @@ expect spelling(each("’Tis", "'tis.")) == "tis"
 expect spelling("a.m.") != spelling("am")
 expect spelling("we're") != spelling("were")
 
+test "a spelling can lose its apostrophes alone, or all its punctuation" {
+  expect without_apostrophes("1.5's") == "1.5s"
+  expect without_punctuation("1.5's") == "15s"
+}
+
 test "words are apart and in order, and every letter is in one" (text: Text) {
   var done = 0
   for span in find(text) {
