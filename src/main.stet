@@ -157,7 +157,7 @@ fn main() -> u8 {
   0
 }
 
-// Rule 3, of all that's printed about a reading.
+// Rule 3 in NOTES.md, of all that's printed about a reading.
 pub proof fn no_report_depends_on_what_follows_the_stop(
   a: Reading,
   b: Reading,

@@ -227,7 +227,8 @@ pub fn write(reading: Reading, rules: Rules) -> Text {
     any outcome(scored, _) returned _ { kinds.sum(kind => kind.errors) == scored.errors }
   }
 
-  // Rule 13: a skill to work on is a row that `phonics` has for this reading, and it says teach.
+  // Rule 13 in NOTES.md: a skill to work on is a row that `phonics` has for this reading, and it
+  // says teach.
   claim before work_on(row, _) {
     row.verdict is :teach
       and phonics.standings(phonics.chances(scoring.score(reading.events, rules).findings), rules)

@@ -73,7 +73,8 @@ fn chances_at(word: Word) -> List<Chance> {
     .map(skill => Chance { skill, miss: first_miss(skill, word.printed, tries) })
 }
 
-// Rule 12: what follows the teacher's help at a word changes none of its chances or misses.
+// Rule 12 in NOTES.md: what follows the teacher's help at a word changes none of its chances or
+// misses.
 pub proof fn nothing_after_help_counts(a: Word, b: Word, help: Size) {
   require help < a.steps.size, help < b.steps.size
   require a.steps[help] is :told | :prompted, b.steps[help] is :told | :prompted

@@ -44,7 +44,7 @@ proof fn only_errors_grow(before: [Finding], after: [Finding]) {
   }
 }
 
-// Rule 14, of the accuracy.
+// Rule 14 in NOTES.md, of the accuracy.
 pub proof fn accuracy_never_rises(events: [Event], lenient: Rules, strict: Rules) {
   require differ_in_sounding_out(lenient, strict)
   claim if scoring.score(events, lenient) returns before
@@ -60,7 +60,7 @@ pub proof fn accuracy_never_rises(events: [Event], lenient: Rules, strict: Rules
   }
 }
 
-// Rule 14, of all that letter patterns and skills' figures are added up from.
+// Rule 14 in NOTES.md, of all that letter patterns and skills' figures are added up from.
 pub proof fn no_sighting_or_chance_changes(events: [Event], lenient: Rules, strict: Rules) {
   require differ_in_sounding_out(lenient, strict)
   claim if scoring.score(events, lenient) returns before
