@@ -105,10 +105,8 @@ fn Reader.as_right_sounds(self, said: Str, shape: Shape) -> Run? {
 
 // Refuses an attempt that has the right word in it, since that may be a self-correction.
 fn Reader.check_lacks_word(self, said: Str) {
-  has_word = said.words()
-    .map(words.spelling)
-    .any(word => { word == @printed.spelling or word == @aloud.spelling })
-
+  spellings = said.words().map(words.spelling)
+  has_word = spellings.has(@printed.spelling) or spellings.has(@aloud.spelling)
   if has_word or @printed.at_end_of(said) is not none or @aloud.at_end_of(said) is not none {
     fail Refusal {
       message: "\"{said}\" includes the word itself; "
@@ -202,12 +200,16 @@ table step_for(code: Str) -> Step? {
 }
 
 fn Reader.add(edit self, typed: Str) {
+  claim if succeeds { @steps.size > old @steps.size }
+
   if typed.is_empty() { fail Refusal { message: "this mark has an empty step" } }
   if typed == "SC" and not @has_slipped { @push(Heard { step: :unwritten }) }
   @push(if step_for(typed) is some(step) { Heard { step } } else { @parse_speech(typed) })
 }
 
 fn split_at_commas(mark: Str) -> List<Str> {
+  claim result.size > 0
+
   var parts = List<Str>(), rest: Str? = mark
   while rest is some(text) {
     (part, after) = words.cut_outside_numbers(text, ',')
