@@ -129,6 +129,7 @@ pub proof fn sightings_go_by_the_events(a: [Finding], b: [Finding], first: Rules
   claim if sightings(a, first) returns x and sightings(b, second) returns y { x == y }
 
   if sightings(a, first) returns _ and sightings(b, second) returns _ {
+    // After each finding, the two loops have the same sightings and have counted the same names.
     prove every n in 0..a.size + 1 {
       identical(sightings.given(a, first).after(n).found, sightings.given(b, second).after(n).found)
         and identical(
