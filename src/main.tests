@@ -72,6 +72,22 @@ test "score and parents report on the example" with scenarios {
   })
 }
 
+const readme: [u8] = embed "../README.md"
+const leo: [u8] = embed "../examples/leo.txt"
+
+// Returns the text as README.md shows it, in an indented block with a blank line on each side.
+fn as_block(text: Str) -> Text {
+  indented = text.lines().map(line => if line.is_empty() { "" } else { "    {line}" })
+  "\n\n{indented.join("\n")}\n\n"
+}
+
+test "README.md shows its first example as it runs" with scenarios {
+  command = each("score", "parents")
+  output = run_on(command, leo.utf8_lossy()).stdout
+  expect readme.contains(as_block(leo.utf8_lossy()))
+  expect readme.contains(as_block("$ tmp/main {command} examples/leo.txt\n{output}"))
+}
+
 test "a rules file changes the score, and a mistake in it stops the run" with scenarios {
   with_tool(() => {
     write_file("school", run_command("rules").stdout.replace("= first time", "= every time"))
